@@ -1,0 +1,189 @@
+// The assembly line, a second at a time. Workers carry toys forward, and walk back for more.
+import random
+import ./crew { Person, Worker }
+import ./toy { Toy }
+import ./workshop { Bench, Kind }
+
+pub const seconds_between_benches = 10
+
+// What a worker spends a second on. `walking` includes picking a toy up and putting it down.
+pub type Activity = making | inspecting | walking | waiting | tidying
+
+// A worker, where they stand and what they hold. A toy on the line is always in someone's hands.
+pub type Post {
+  pub readonly worker: Worker,
+  pub readonly bench: Bench = :saw,
+  pub readonly toy: Toy? = none,
+  seconds_walked: Size = 0,  // toward the bench before this one
+}
+  claim if @toy is some(held) { held.bench == @bench }
+
+// `returned` is a faulty toy that no inspection caught, and which a customer sent back.
+pub type Fate = good | scrapped | returned
+
+pub data Finished { toy: Toy, fate: Fate }
+
+// `done` is the work that had been done at `bench` when the toy changed hands.
+pub data Handoff {
+  second: Int,
+  toy_number: Int,
+  bench: Bench,
+  giver: Person,
+  taker: Person,
+  done: Int,
+}
+
+pub type Line {
+  pub readonly posts: List<Post>,  // in the lineup's order, from the saw end
+  pub readonly inspections: List<Bench>,
+  pub readonly started: Size = 0,
+  pub readonly finished: List<Finished> = [],
+  pub readonly handoffs: List<Handoff> = [],
+}
+  // Workers never overtake one another.
+  claim every behind in 0..@posts.size, ahead in behind + 1..@posts.size {
+    Int(@posts[behind].bench) <= Int(@posts[ahead].bench)
+  }
+  // A bench holds one toy at a time.
+  claim every behind in 0..@posts.size, ahead in behind + 1..@posts.size {
+    if @posts[behind].toy is some(one) and @posts[ahead].toy is some(other) {
+      one.bench != other.bench
+    }
+  }
+  // Every toy that was started is either finished or in someone's hands.
+  claim @started == @finished.size + @posts.count(post => post.toy is not none)
+  // Everyone keeps their place in the lineup.
+  claim every method {
+    @posts.size == (old @posts).size and every place in 0..@posts.size {
+      @posts[place].worker.person == (old @posts)[place].worker.person
+    }
+  }
+
+pub fn Line.new(lineup: [Worker], inspections: [Bench]) -> Line {
+  Line { posts: lineup.map(worker => Post { worker }), inspections }
+}
+
+pub fn Line.is_clear(self) -> Bool { @posts.all(post => post.toy is none) }
+
+// Gives the worker at `place` one second. `next` is the toy to start if they're free to, or none
+// once the bell has rung.
+pub fn Line.turn(
+  edit self,
+  place: Size,
+  second: Int,
+  next: Kind?,
+  edit luck: random.Rng,
+) -> Activity {
+  require place < @posts.size
+
+  held = @posts[place].toy else return @fetch(place, second, next)
+  if held.work_left() > 0 {
+    @work(place, second, edit luck)
+    :making
+  } else if @inspections.has(held.bench) and not held.is_inspected() {
+    if edit @posts[place].toy is some(inspected) { inspected.inspect_for_a_second() }
+    :inspecting
+  } else if @inspections.has(held.bench) and held.is_faulty() {
+    @finish(place, :scrapped)
+    :walking
+  } else if held.bench.next() is some(bench) {
+    @carry(place, bench)
+  } else {
+    @finish(place, if held.is_faulty() { :returned } else { :good })
+    :walking
+  }
+}
+
+fn Line.has_toy_at(self, bench: Bench) -> Bool {
+  @posts.any(post => post.bench == bench and post.toy is not none)
+}
+
+fn Line.work(edit self, place: Size, second: Int, edit luck: random.Rng) {
+  proved require place < @posts.size and @posts[place].toy is some(toy) and toy.work_left() > 0
+
+  edit post = @posts[place]
+  edit held = post.toy else panic("only a worker with a toy works")
+  held.work(edit post.worker, second, edit luck)
+}
+
+// Takes a toy on to the next bench, unless that has a toy on it or it would mean passing someone.
+fn Line.carry(edit self, place: Size, bench: Bench) -> Activity {
+  proved require place < @posts.size and @posts[place].toy is some(toy) and toy.work_left() == 0
+  proved require Int(bench) == Int(@posts[place].bench) + 1
+
+  would_overtake = @posts.get(place + 1) is some(ahead) and ahead.bench == @posts[place].bench
+  if would_overtake or @has_toy_at(bench) { return :waiting }
+
+  edit post = @posts[place]
+  edit held = post.toy else panic("only a worker with a toy carries one")
+  held.carry_to(bench)
+  post.bench = bench
+  :walking
+}
+
+fn Line.finish(edit self, place: Size, fate: Fate) {
+  proved require place < @posts.size and @posts[place].toy is not none
+
+  toy = @posts[place].toy.take() else panic("only a worker with a toy finishes one")
+  @finished.push(Finished { toy, fate })
+}
+
+// An empty-handed worker walks back until they meet the previous worker, or reach the saw.
+fn Line.fetch(edit self, place: Size, second: Int, next: Kind?) -> Activity {
+  proved require place < @posts.size and @posts[place].toy is none
+
+  if next is none and @posts[..place].all(post => post.toy is none) { return :tidying }
+
+  bench = @posts[place].bench
+  has_met = place > 0 and @posts[place - 1].bench == bench
+  if has_met and @posts[place - 1].toy is not none {
+    @take_over(place, second)
+  } else if bench.previous() is some(previous) {
+    if has_met { return :waiting }
+    @posts[place].walk_to(previous)
+  } else {
+    if @has_toy_at(bench) { return :waiting }
+    kind = next else return :tidying
+    @started += 1
+    @posts[place].pick_up(Toy(@started, kind))
+  }
+
+  :walking
+}
+
+fn Line.take_over(edit self, place: Size, second: Int) {
+  proved require 0 < place < @posts.size and @posts[place].bench == @posts[place - 1].bench
+  proved require @posts[place].toy is none and @posts[place - 1].toy is not none
+
+  // The toy changes hands exactly as it was, with all of its work and all of its defects.
+  claim @posts[place].toy == (old @posts)[place - 1].toy and @posts[place - 1].toy is none
+
+  toy = @posts[place - 1].toy.take() else panic("only a worker with a toy hands one over")
+  @handoffs.push(Handoff {
+    second,
+    toy_number: toy.number,
+    bench: toy.bench,
+    giver: @posts[place - 1].worker.person,
+    taker: @posts[place].worker.person,
+    done: toy.done_at(toy.bench),
+  })
+
+  @posts[place].pick_up(toy)
+}
+
+fn Post.pick_up(edit self, take toy: Toy) {
+  proved require @toy is none and toy.bench == @bench
+
+  @toy = toy
+  @seconds_walked = 0
+}
+
+fn Post.walk_to(edit self, previous: Bench) {
+  proved require @toy is none
+
+  @seconds_walked += 1
+  if @seconds_walked == seconds_between_benches {
+    @bench = previous
+    @seconds_walked = 0
+  }
+}

@@ -1,0 +1,67 @@
+// Runs the line for these seconds, making only `next`, and returns what each worker did last.
+fn Line.play(edit self, from: Int, to: Int, next: Kind?) -> List<Activity> {
+  var luck = random.new(from), activities = List.filled(@posts.size, Activity.waiting)
+  for second in from..to {
+    for place in reverse 0..@posts.size {
+      activities[place] = @turn(place, second, next, edit luck)
+    }
+  }
+
+  activities
+}
+
+fn novices(people: [Person]) -> List<Worker> { people.map(person => Worker(person)) }
+
+test "a worker alone makes a whole toy, and walks back for the next" {
+  // At a pace of 66, a top's steps take 273 + 364 + 273 + 273 + 182 + 91 seconds. Picking it up,
+  // seven carries and putting it down take one each.
+  var line = Line(novices([:cleo]), [])
+  _ = line.play(0, 1464, :top)
+  expect line.finished.is_empty()
+
+  _ = line.play(1464, 1465, :top)
+  expect line.finished.size == 1 and line.finished[0].toy.work_by(:cleo, :carve) == 24_000
+
+  _ = line.play(1465, 1535, :top)
+  expect line.posts[0].bench == :saw and line.started == 1
+  _ = line.play(1535, 1536, :top)
+  expect line.started == 2
+}
+
+test "whoever finishes takes over from the previous worker, who does the same" {
+  var line = Line(novices([:dev, :ada, :bo]), [])
+  _ = line.play(0, 3300, :train)
+  expect line.finished.map(done => done.toy.number) == [1]
+  expect line.handoffs.map(handoff => (handoff.toy_number, handoff.giver, handoff.taker))
+    == [(2, :ada, :bo), (3, :dev, :ada)]
+  expect line.posts.map(post => post.toy?.number) == [4, 3, 2]
+}
+
+test "a quick worker waits behind a slow one" {
+  var line = Line(novices([:bo, :dev]), [])
+  expect line.play(0, 700, :top) == [:waiting, :making]
+  expect line.posts.map(post => post.bench) == [:saw, :carve]
+}
+
+test "after the bell, the line is cleared and everyone tidies up" {
+  var line = Line(novices([:dev, :ada, :bo]), [])
+  _ = line.play(0, 1500, :boat)
+  expect line.play(1500, 9000, none) == [:tidying, :tidying, :tidying]
+  expect line.is_clear() and line.started == 3 and line.finished.size == 3
+}
+
+test "an inspection scraps what went wrong before it, and misses what goes wrong after it" {
+  var line = Line(novices([:bo]), [:sand])
+  _ = line.play(0, 100_000, :horse)
+  for done in line.finished {
+    expected: Fate = match done.toy.defects.first() {
+      none => :good
+      some(defect) => if Int(defect.bench) <= Int(Bench.sand) { :scrapped } else { :returned }
+    }
+
+    expect done.fate == expected
+    expect done.toy.bench == if expected == :scrapped { :sand } else { :wrap }
+  }
+
+  expect Fate.all.all(fate => line.finished.any(done => done.fate == fate))
+}
