@@ -12,16 +12,21 @@ pub type Activity = making | inspecting | walking | waiting | tidying
 // A worker, where they stand and what they hold. A toy on the line is always in someone's hands.
 pub type Post {
   pub readonly worker: Worker,
+  pub readonly this_morning: Worker,  // the same worker, as they were when the shift began
   pub readonly bench: Bench = :saw,
   pub readonly toy: Toy? = none,
   seconds_walked: Size = 0,  // toward the bench before this one
 }
   claim if @toy is some(held) { held.bench == @bench }
+  claim @worker.person == @this_morning.person
 
 // `returned` is a faulty toy that no inspection caught, and which a customer sent back.
 pub type Fate = good | scrapped | returned
 
-pub data Finished { toy: Toy, fate: Fate }
+pub type Finished { pub readonly toy: Toy, pub readonly fate: Fate }
+  claim (@fate == :good) == @toy.defects.is_empty()
+  // Only a toy with every step done leaves the workshop.
+  claim if @fate != :scrapped { @toy.bench == :wrap and @toy.work_left() == 0 }
 
 // `done` is the work that had been done at `bench` when the toy changed hands.
 pub data Handoff {
@@ -52,6 +57,24 @@ pub type Line {
   }
   // Every toy that was started is either finished or in someone's hands.
   claim @started == @finished.size + @posts.count(post => post.toy is not none)
+  // Nobody stands in two places.
+  claim every behind in 0..@posts.size, ahead in behind + 1..@posts.size {
+    @posts[behind].worker.person != @posts[ahead].worker.person
+  }
+  // What a worker has learned today is exactly the work in their name on the toys' job cards. So
+  // skill comes from nowhere else, and no work drops off a card as toys change hands.
+  claim every place in 0..@posts.size, step: Bench {
+    @posts[place].worker.practice_at(step) - @posts[place].this_morning.practice_at(step)
+      == work_on_cards(@posts, @finished, @posts[place].worker.person, step)
+  }
+  // A faulty toy never gets past an inspection.
+  claim every post in @posts {
+    if post.toy is some(held) { was_sound_when_inspected(held, @inspections) }
+  }
+  claim every done in @finished {
+    was_sound_when_inspected(done.toy, @inspections)
+      and (done.fate == :scrapped) == (@inspections.has(done.toy.bench) and done.toy.is_faulty())
+  }
   // Everyone keeps their place in the lineup.
   claim every method {
     @posts.size == (old @posts).size and every place in 0..@posts.size {
@@ -59,8 +82,24 @@ pub type Line {
     }
   }
 
+spec fn work_on_cards(posts: [Post], finished: [Finished], person: Person, step: Bench) -> Int {
+  posts.sum(post => if post.toy is some(held) { held.work_by(person, step) } else { 0 })
+    + finished.sum(done => done.toy.work_by(person, step))
+}
+
+// Whether each of the toy's defects came after every inspection that it has been carried past.
+spec fn was_sound_when_inspected(toy: Toy, inspections: [Bench]) -> Bool {
+  every defect in toy.defects, inspection in inspections {
+    if Int(inspection) < Int(toy.bench) { Int(inspection) < Int(defect.bench) }
+  }
+}
+
 pub fn Line.new(lineup: [Worker], inspections: [Bench]) -> Line {
-  Line { posts: lineup.map(worker => Post { worker }), inspections }
+  require every behind in 0..lineup.size, ahead in behind + 1..lineup.size {
+    lineup[behind].person != lineup[ahead].person
+  }
+
+  Line { posts: lineup.map(worker => Post { worker, this_morning: worker }), inspections }
 }
 
 pub fn Line.is_clear(self) -> Bool { @posts.all(post => post.toy is none) }
@@ -83,16 +122,15 @@ pub fn Line.turn(
   } else if @inspections.has(held.bench) and not held.is_inspected() {
     if edit @posts[place].toy is some(inspected) { inspected.inspect_for_a_second() }
     :inspecting
-  } else if @inspections.has(held.bench) and held.is_faulty() {
-    @finish(place, :scrapped)
-    :walking
-  } else if held.bench.next() is some(bench) {
+  } else if not @fails_inspection(held) and held.bench.next() is some(bench) {
     @carry(place, bench)
   } else {
-    @finish(place, if held.is_faulty() { :returned } else { :good })
+    @finish(place)
     :walking
   }
 }
+
+fn Line.fails_inspection(self, toy: Toy) -> Bool { @inspections.has(toy.bench) and toy.is_faulty() }
 
 fn Line.has_toy_at(self, bench: Bench) -> Bool {
   @posts.any(post => post.bench == bench and post.toy is not none)
@@ -110,6 +148,7 @@ fn Line.work(edit self, place: Size, second: Int, edit luck: random.Rng) {
 fn Line.carry(edit self, place: Size, bench: Bench) -> Activity {
   proved require place < @posts.size and @posts[place].toy is some(toy) and toy.work_left() == 0
   proved require Int(bench) == Int(@posts[place].bench) + 1
+  proved require @posts[place].toy is some(sound) and not @fails_inspection(sound)
 
   would_overtake = @posts.get(place + 1) is some(ahead) and ahead.bench == @posts[place].bench
   if would_overtake or @has_toy_at(bench) { return :waiting }
@@ -121,11 +160,24 @@ fn Line.carry(edit self, place: Size, bench: Bench) -> Activity {
   :walking
 }
 
-fn Line.finish(edit self, place: Size, fate: Fate) {
-  proved require place < @posts.size and @posts[place].toy is not none
+// Takes a toy off the line, because it has failed an inspection or has been wrapped.
+fn Line.finish(edit self, place: Size) {
+  proved require place < @posts.size
+    and @posts[place].toy is some(held)
+    and held.work_left() == 0
+    and (held.bench == :wrap or @fails_inspection(held))
 
-  toy = @posts[place].toy.take() else panic("only a worker with a toy finishes one")
+  toy = @posts[place].toy else panic("only a worker with a toy finishes one")
+  fate: Fate = if @fails_inspection(toy) {
+    :scrapped
+  } else if toy.is_faulty() {
+    :returned
+  } else {
+    :good
+  }
+
   @finished.push(Finished { toy, fate })
+  @posts[place].toy = none
 }
 
 // An empty-handed worker walks back until they meet the previous worker, or reach the saw.
