@@ -9,11 +9,11 @@ type Trait = Int where 1 <= it <= 200
 // steps they know at the start of the season. `wage` is in coins a shift.
 pub table Person | title: Str | speed: Trait | clumsiness: Trait | hours_to_learn: Trait
     | known_steps: Int | wage: Int | about: Str {
-  ada   | "Ada"   | 85  | 2  | 12 | 4 | 70 | "an old hand: unhurried, and hardly ever slips"
-  bo    | "Bo"    | 130 | 10 | 6  | 2 | 90 | "very quick, and very careless"
-  cleo  | "Cleo"  | 110 | 4  | 6  | 2 | 90 | "brisk and tidy"
-  dev   | "Dev"   | 70  | 5  | 6  | 2 | 50 | "slow, but cheap"
-  effie | "Effie" | 105 | 6  | 2  | 0 | 50 | "the apprentice: knows nothing, learns fast"
+  ada   | "Ada"   | 70  | 2  | 12 | 4 | 60  | "an old hand: unhurried, and hardly ever slips"
+  bo    | "Bo"    | 165 | 10 | 6  | 2 | 110 | "very quick, and very careless"
+  cleo  | "Cleo"  | 125 | 4  | 6  | 2 | 100 | "brisk and tidy"
+  dev   | "Dev"   | 50  | 5  | 6  | 2 | 30  | "slow, but cheap"
+  effie | "Effie" | 100 | 6  | 2  | 0 | 50  | "the apprentice: knows nothing, learns fast"
 }
 
 pub const person_count = 5

@@ -2,11 +2,11 @@ expect Person.all.size == person_count
 
 test "practice speeds up the step that was practised, and no other" {
   var cleo = Worker(:cleo)
-  expect cleo.pace(:glue) == 66 and cleo.slip_risk(:glue) == 880
+  expect cleo.pace(:glue) == 75 and cleo.slip_risk(:glue) == 880
 
   cleo.practise(:glue, 6 * work_per_hour)
-  expect cleo.mastery(:glue) == 50 and cleo.pace(:glue) == 110 and cleo.slip_risk(:glue) == 480
-  expect Bench.all.all(bench => bench == :glue or cleo.pace(bench) == 66)
+  expect cleo.mastery(:glue) == 50 and cleo.pace(:glue) == 125 and cleo.slip_risk(:glue) == 480
+  expect Bench.all.all(bench => bench == :glue or cleo.pace(bench) == 75)
 }
 
 test "everyone starts with their number of known steps" (seed: u32) {

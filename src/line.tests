@@ -13,18 +13,18 @@ fn Line.play(edit self, from: Int, to: Int, next: Kind?) -> List<Activity> {
 fn novices(people: [Person]) -> List<Worker> { people.map(person => Worker(person)) }
 
 test "a worker alone makes a whole toy, and walks back for the next" {
-  // At a pace of 66, a top's steps take 273 + 364 + 273 + 273 + 182 + 91 seconds. Picking it up,
+  // At a pace of 75, a top's steps take 240 + 320 + 240 + 240 + 160 + 80 seconds. Picking it up,
   // seven carries and putting it down take one each.
   var line = Line(novices([:cleo]), [])
-  _ = line.play(0, 1464, :top)
+  _ = line.play(0, 1288, :top)
   expect line.finished.is_empty()
 
-  _ = line.play(1464, 1465, :top)
+  _ = line.play(1288, 1289, :top)
   expect line.finished.size == 1 and line.finished[0].toy.work_by(:cleo, :carve) == 24_000
 
-  _ = line.play(1465, 1535, :top)
+  _ = line.play(1289, 1359, :top)
   expect line.posts[0].bench == :saw and line.started == 1
-  _ = line.play(1535, 1536, :top)
+  _ = line.play(1359, 1360, :top)
   expect line.started == 2
 }
 
@@ -39,7 +39,7 @@ test "whoever finishes takes over from the previous worker, who does the same" {
 
 test "a quick worker waits behind a slow one" {
   var line = Line(novices([:bo, :dev]), [])
-  expect line.play(0, 700, :top) == [:waiting, :making]
+  expect line.play(0, 900, :top) == [:waiting, :making]
   expect line.posts.map(post => post.bench) == [:saw, :carve]
 }
 

@@ -3,7 +3,7 @@ import random
 import ./crew { Person, Worker, person_count }
 import ./workshop { Bench, Kind, Work, bench_count }
 
-pub const seconds_to_inspect = 60
+pub const seconds_to_inspect = 90
 
 // `second` counts from the start of the shift.
 pub data Defect { bench: Bench, person: Person, second: Int }

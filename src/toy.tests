@@ -1,11 +1,11 @@
 test "two workers share a step, and each learns from their own part" {
   var luck = random.new(1), top = Toy(1, :top), ada = Worker(:ada), bo = Worker(:bo)
   for second in 0..10 { top.work(edit ada, second, edit luck) }
-  expect top.work_left() == 18_000 - 10 * 51
+  expect top.work_left() == 18_000 - 10 * 42
 
   while top.work_left() > 0 { top.work(edit bo, 10, edit luck) }
-  expect top.work_by(:ada, :saw) == 510 and top.work_by(:bo, :saw) == 17_490
-  expect ada.practice == [510, 0, 0, 0, 0, 0, 0, 0] and bo.practice == [17_490, 0, 0, 0, 0, 0, 0, 0]
+  expect top.work_by(:ada, :saw) == 420 and top.work_by(:bo, :saw) == 17_580
+  expect ada.practice == [420, 0, 0, 0, 0, 0, 0, 0] and bo.practice == [17_580, 0, 0, 0, 0, 0, 0, 0]
 }
 
 test "a defect names the step and the worker that caused it" {

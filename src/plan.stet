@@ -1,0 +1,29 @@
+// What the player chooses before a shift: the lineup, the product mix and where to inspect.
+import ./crew { Person }
+import ./workshop { Bench, Kind, kind_count }
+
+// From the saw end to the wrapping end.
+pub type Lineup = List<Person>
+  where it.size > 0
+    and every behind in 0..it.size, ahead in behind + 1..it.size { it[behind] != it[ahead] }
+
+pub const max_share = 999
+
+pub type Share = Int where 0 <= it <= max_share
+
+// Each kind's share of the toys that are started, in the order of `Kind.all`.
+pub type Mix = [Share; kind_count] where it.any(share => share > 0)
+
+pub data Plan { lineup: Lineup, mix: Mix, inspections: List<Bench> }
+
+// Returns the order that toys are started in, over and over. Each kind is spread evenly through it,
+// so that a shift that ends partway through still has about the right proportions.
+pub fn Plan.sequence(self) -> List<Kind> {
+  var slots = List<(F64, Kind)>()
+  for kind in Kind.all {
+    share = @mix[Int(kind)]
+    for nth in 0..share { slots.push(((F64(nth) + 0.5) / F64(share), kind)) }
+  }
+
+  slots.sorted_by(((position, _)) => position).map(((_, kind)) => kind)
+}

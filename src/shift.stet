@@ -1,0 +1,64 @@
+// Runs the line for a whole shift, and records where the time went.
+import random
+import ./crew { Person, Worker }
+import ./line { Activity, Fate, Line }
+import ./plan { Plan }
+import ./workshop { Bench, Kind }
+
+pub const opening_hour = 8
+pub const seconds_until_bell = 8 * 3600
+
+pub type Shift {
+  pub readonly line: Line,
+  pub readonly seconds: Size = 0,
+  seconds_spent: Map<(Person, Bench, Activity), Int> = Map(),
+}
+
+// `crew` is everyone on the staff, in the order of `Person.all`.
+pub fn run(plan: Plan, crew: [Worker], edit luck: random.Rng) -> Shift {
+  // No toy is left on the line overnight.
+  claim result.line.finished.size == result.line.started
+
+  sequence = plan.sequence()
+  var shift = Shift { line: Line(plan.lineup.map(person => crew[Int(person)]), plan.inspections) }
+  while shift.seconds < seconds_until_bell or not shift.line.is_clear() {
+    shift.tick(sequence, edit luck)
+  }
+
+  shift
+}
+
+// The front of the line moves first, so that a bench is free as soon as its toy has left.
+fn Shift.tick(edit self, sequence: [Kind], edit luck: random.Rng) {
+  for place in reverse 0..@line.posts.size {
+    next = if @seconds < seconds_until_bell {
+      sequence[@line.started % sequence.size]
+    } else {
+      none
+    }
+
+    activity = @line.turn(place, @seconds, next, edit luck)
+    post = @line.posts[place]
+    @seconds_spent.increment((post.worker.person, post.bench, activity))
+  }
+
+  @seconds += 1
+}
+
+pub fn Shift.seconds_at(self, person: Person, bench: Bench, activity: Activity) -> Int {
+  @seconds_spent.get((person, bench, activity)) else 0
+}
+
+pub fn Shift.seconds_on(self, person: Person, activity: Activity) -> Int {
+  Bench.all.sum(bench => @seconds_at(person, bench, activity))
+}
+
+pub fn Shift.count(self, kind: Kind, fate: Fate) -> Size {
+  @line.finished.count(done => done.toy.kind == kind and done.fate == fate)
+}
+
+// Returns the time of day that many seconds into a shift, such as "09:05".
+pub fn clock(second: Int) -> Text {
+  minute = opening_hour * 60 + second / 60
+  "{(minute / 60).zero_pad(2)}:{(minute % 60).zero_pad(2)}"
+}

@@ -1,0 +1,60 @@
+import ./crew { hire }
+import ./plan { Mix }
+
+expect clock(0) == "08:00" and clock(3959) == "09:05" and clock(seconds_until_bell) == "16:00"
+
+fn run_novices(lineup: List<Person>) -> Shift {
+  var luck = random.new(1)
+  plan = Plan { lineup, mix: [1, 1, 1, 1], inspections: [] }
+  run(plan, Person.all.map(person => Worker(person)), edit luck)
+}
+
+test "slowest first makes more toys, with less waiting, than quickest first" {
+  rising = run_novices([:dev, :ada, :cleo, :bo])
+  falling = run_novices([:bo, :cleo, :ada, :dev])
+  expect rising.line.finished.size > falling.line.finished.size
+  expect rising.seconds_on(:bo, :waiting) < falling.seconds_on(:bo, :waiting)
+}
+
+test "the lineup decides who learns what" {
+  shift = run_novices([:dev, :ada, :cleo, :bo])
+  first = shift.line.posts[0].worker
+  last = shift.line.posts[3].worker
+  expect Bench.all.map(bench => first.mastery(bench)) == [17, 4, 0, 0, 0, 0, 0, 0]
+  expect Bench.all.map(bench => last.mastery(bench)) == [0, 1, 0, 11, 27, 29, 24, 22]
+}
+
+test "any plan's shift ends, with every toy and every second accounted for" (
+  seed: u32,
+  first: Person,
+  others: List<Person>,
+  mix: Mix,
+  inspections: List<Bench>,
+) {
+  var luck = random.new(seed), lineup: List<Person> = [first]
+  for person in others { lineup.push_unique(person) }
+  staff = hire(edit luck)
+  shift = run(Plan { lineup, mix, inspections }, staff, edit luck)
+  toys = shift.line.finished.map(done => done.toy)
+
+  expect seconds_until_bell <= shift.seconds < seconds_until_bell + 4 * 3600
+  expect toys.size > 0
+    and toys.map(toy => toy.number).sorted() == List.filled_by(toys.size, n => n + 1)
+  for place, person in lineup {
+    expect Activity.all.sum(activity => shift.seconds_on(person, activity)) == shift.seconds
+    for bench in Bench.all {
+      learned =
+        shift.line.posts[place].worker.practice_at(bench) - staff[Int(person)].practice_at(bench)
+      expect learned == toys.sum(toy => toy.work_by(person, bench))
+      expect (learned > 0) == (shift.seconds_at(person, bench, :making) > 0)
+    }
+  }
+
+  // A toy only goes to the next worker, and the work before a handoff stays with those before it.
+  for handoff in shift.line.handoffs {
+    giver = lineup.find(handoff.giver) else panic("the giver is in the lineup")
+    toy = toys.first_where(each => each.number == handoff.toy_number) else panic("a toy was lost")
+    expect lineup[giver + 1] == handoff.taker
+    expect lineup[..giver + 1].sum(person => toy.work_by(person, handoff.bench)) == handoff.done
+  }
+}
