@@ -1,0 +1,80 @@
+// A whole game: the crew, the orders and the cash box, from one day to the next.
+import random
+import ./crew { Worker, hire }
+import ./orders { Delivery, Order, Shelf, day_count, days_of_notice, draw_orders }
+import ./plan { Plan }
+import ./shift { Shift }
+import ./workshop { Kind }
+
+pub data Day { number: Int, shift: Shift, deliveries: List<Delivery> }
+
+pub fn Day.takings(self) -> Int { @deliveries.sum(delivery => delivery.payment()) }
+
+pub fn Day.wages(self) -> Int { @shift.line.posts.sum(post => post.worker.person.wage) }
+
+pub fn Day.wood(self) -> Int { @shift.line.finished.sum(done => done.toy.kind.wood) }
+
+pub fn Day.apologies(self) -> Int {
+  Kind.all.sum(kind => @shift.count(kind, :returned) * apology_for(kind))
+}
+
+pub fn Day.profit(self) -> Int { @takings() - @wages() - @wood() - @apologies() }
+
+// What it costs to make amends for a faulty toy that left the workshop.
+pub fn apology_for(kind: Kind) -> Int { kind.price / 2 }
+
+pub type Season {
+  pub readonly crew: List<Worker>,  // in the order of `Person.all`
+  pub readonly shelf: Shelf,
+  pub readonly days: List<Day> = [],  // those that have been worked
+  orders: List<Order>,
+  luck: random.Rng,
+}
+
+pub fn Season.new(seed: Int) -> Season {
+  var luck = random.new(seed)
+  crew = hire(edit luck)
+  orders = draw_orders(edit luck)
+  Season { crew, shelf: Shelf(), orders, luck }
+}
+
+pub fn Season.today(self) -> Int { @days.size + 1 }
+
+pub fn Season.is_over(self) -> Bool { @days.size >= day_count }
+
+pub fn Season.coins(self) -> Int { @days.sum(day => day.profit()) }
+
+// The orders that have come in and aren't past, soonest first.
+pub fn Season.open_orders(self) -> List<Order> {
+  @orders.filter(order => @today() <= order.due <= @today() + days_of_notice)
+}
+
+// Runs today's shift, shelves the good toys and sends out the orders that are due.
+pub fn Season.work_a_day(edit self, plan: Plan) {
+  require not @is_over()
+
+  number = @today()
+  worked = shift.run(plan, @crew, edit @luck)
+  for post in worked.line.posts { @crew[Int(post.worker.person)] = post.worker }
+  deliveries = ship(edit @shelf, worked, @orders.filter(order => order.due == number))
+  @days.push(Day { number, shift: worked, deliveries })
+}
+
+fn ship(edit shelf: Shelf, worked: Shift, due: [Order]) -> List<Delivery> {
+  // Only toys with no defects are shelved, and each of them is sold at most once.
+  claim every kind: Kind {
+    shelf.count(kind) + sent_of(result, kind)
+      == (old shelf).count(kind)
+        + worked.line.finished.count(done => done.toy.kind == kind and done.toy.defects.is_empty())
+  }
+
+  for kind in Kind.all { shelf.add(kind, worked.count(kind, :good)) }
+
+  var deliveries = List<Delivery>()
+  for order in due { deliveries.push(shelf.deliver(order)) }
+  deliveries
+}
+
+spec fn sent_of(deliveries: [Delivery], kind: Kind) -> Int {
+  deliveries.sum(delivery => if delivery.order.kind == kind { delivery.sent } else { 0 })
+}
