@@ -42,6 +42,8 @@ pub table Kind | minutes: [u8; bench_count] | wood: Int | price: Int {
 
 pub const kind_count = 4
 
+pub fn Kind.plural(self) -> Text { "{@name}s" }
+
 pub fn Kind.work_at(self, bench: Bench) -> Work { Int(@minutes[Int(bench)]) * work_per_minute }
 
 pub fn Kind.total_minutes(self) -> Int { @minutes.sum(minutes => Int(minutes)) }

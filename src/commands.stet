@@ -1,0 +1,109 @@
+// Reads a line that the player typed.
+import printf
+import ./crew { Person }
+import ./plan { Lineup, Mix, Share, max_share }
+import ./workshop { Bench, Kind, kind_count }
+
+// The screens that are shown by typing just their name.
+pub type Screen = help | plan | orders | crew | toys
+
+pub type Command = show(Screen) | lineup(Lineup) | mix(Mix) | inspect(List<Bench>) | run | quit
+
+// A line that can't be carried out, and what to tell the player.
+pub data Refusal { message: Text }
+
+// Returns none for a blank line. Case doesn't matter, and a comma counts as a space.
+pub fn parse(line: Str) -> Command? {
+  tidied = line.lower_ascii().replace(",", " ")
+  words = tidied.words().list()
+  verb = try words.first()
+  rest = words[1..]
+  match verb {
+    "lineup" => :lineup(parse_lineup(rest))
+    "mix" => :mix(parse_mix(rest))
+    "inspect" => :inspect(parse_inspections(rest))
+    else => {
+      command = bare_command(verb)
+      if not rest.is_empty() { fail Refusal { message: "Type {verb} by itself." } }
+      command
+    }
+  }
+}
+
+fn bare_command(verb: Str) -> Command {
+  if Screen.from_name(verb) is some(screen) { return :show(screen) }
+  match verb {
+    "run" => :run
+    "quit" => :quit
+    else => fail Refusal { message: "There's no command {quoted(verb)}. Type help for the list." }
+  }
+}
+
+fn parse_lineup(words: [Str]) -> Lineup {
+  var people = List<Person>()
+  for word in words {
+    person = Person.all[choose(word, "worker", Person.all.map(each => each.name))]
+    if people.has(person) {
+      fail Refusal { message: "{person.title} can't stand in two places." }
+    }
+
+    people.push(person)
+  }
+
+  Lineup.of(people)
+    else fail Refusal { message: "Name the workers from the saw end, as in: lineup ada cleo bo" }
+}
+
+// Each toy may have a number before it, and has a share of 1 if it doesn't.
+fn parse_mix(words: [Str]) -> Mix {
+  usage = Refusal { message: "Put a number before each toy to make, as in: mix 3 tops 1 train" }
+  var shares: [Share; kind_count] = [0; kind_count], named = List<Kind>(), number: Share? = none
+  for word in words {
+    if word.bytes.any(byte => byte.is_digit()) {
+      if number is not none { fail usage }
+      number = parse_share(word)
+      continue
+    }
+
+    kind = Kind.all[choose(word, "toy", Kind.all.map(each => each.plural()))]
+    if named.has(kind) {
+      fail Refusal { message: "The mix names {kind.plural()} twice." }
+    }
+
+    named.push(kind)
+    shares[Int(kind)] = number.take() else 1
+  }
+
+  if number is not none { fail usage }
+  Mix.of(shares) else fail usage
+}
+
+fn parse_share(word: Str) -> Share {
+  if word.to_int() is some(number) and Share.of(number) is some(share) { return share }
+  fail Refusal { message: "{quoted(word)} isn't a whole number from 0 to {max_share}." }
+}
+
+// Returns the benches in the line's order.
+fn parse_inspections(words: [Str]) -> List<Bench> {
+  if words is ["none"] { return [] }
+  if words.is_empty() {
+    fail Refusal { message: "Name the benches, as in: inspect sand wrap (or: inspect none)" }
+  }
+
+  chosen = words.map(word => choose(word, "bench", Bench.all.map(each => each.name)))
+  Bench.all.filter(bench => chosen.has(Int(bench)))
+}
+
+// Returns the position of the one name that begins with `word`.
+fn choose(word: Str, noun: Str, names: [Text]) -> Size {
+  matches = names.filter(name => name.starts_with(word))
+  if matches.size > 1 {
+    fail Refusal { message: "{quoted(word)} could be {matches.join(" or ")}." }
+  }
+
+  names.find_where(name => name.starts_with(word)) else fail Refusal {
+    message: "There's no {noun} {quoted(word)}. Choose from {names.join(", ")}.",
+  }
+}
+
+fn quoted(word: Str) -> Text { "\"{printf.replace_control_chars(word)}\"" }

@@ -1,0 +1,46 @@
+fn refusal(line: Str) -> Text {
+  _ = parse(line) catch e { return e.message }
+  "accepted"
+}
+
+expect parse("") is none and parse(" \t, ") is none
+expect parse(" RUN ") == :run and parse("crew") == :show(:crew)
+
+test "names can be shortened, and separated by commas" {
+  expect parse("lineup Dev, ada,BO") == :lineup([:dev, :ada, :bo])
+  expect parse("lineup e d c b a") == :lineup([:effie, :dev, :cleo, :bo, :ada])
+  expect parse("inspect w san wrap") == :inspect([:sand, :wrap])
+  expect parse("inspect none") == :inspect([])
+}
+
+test "a mix takes a number before each toy" {
+  expect parse("mix 3 tops 1 train") == :mix([3, 0, 0, 1])
+  expect parse("mix horse, 999 b, 0 tr") == :mix([0, 999, 1, 0])
+}
+
+test "a mistake is explained" {
+  expect refusal("dance") == "There's no command \"dance\". Type help for the list."
+  expect refusal("run 3") == "Type run by itself."
+  expect refusal("lineup") == "Name the workers from the saw end, as in: lineup ada cleo bo"
+  expect refusal("lineup ada bo a") == "Ada can't stand in two places."
+  expect refusal("lineup zed")
+    == "There's no worker \"zed\". Choose from ada, bo, cleo, dev, effie."
+  expect refusal("inspect sa") == "\"sa\" could be saw or sand."
+  expect refusal("inspect") == "Name the benches, as in: inspect sand wrap (or: inspect none)"
+  expect refusal("mix 1 top 2 tops") == "The mix names tops twice."
+}
+
+test "a mix has to make something, and every number has to belong to a toy" {
+  line = each("mix", "mix 0 tops", "mix top 2", "mix top 2 train 1", "mix 1 2 tops")
+  expect refusal(line) == "Put a number before each toy to make, as in: mix 3 tops 1 train"
+}
+
+test "a share is checked as it's read" {
+  number = each("1000", "-1", "1.5", "99999999999999999999")
+  expect refusal("mix {number} tops") == "\"{number}\" isn't a whole number from 0 to 999."
+}
+
+test "no line makes the parser panic, or sends a control character back" (rest: Text) {
+  verb = each("", "lineup ", "mix ", "inspect ")
+  expect refusal(verb + rest).bytes.all(byte => byte >= ' ')
+}
