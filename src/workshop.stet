@@ -44,6 +44,8 @@ pub const kind_count = 4
 
 pub fn Kind.plural(self) -> Text { "{@name}s" }
 
+pub fn Kind.counted(self, count: Int) -> Text { count.with_noun(@name, @plural()) }
+
 pub fn Kind.work_at(self, bench: Bench) -> Work { Int(@minutes[Int(bench)]) * work_per_minute }
 
 pub fn Kind.total_minutes(self) -> Int { @minutes.sum(minutes => Int(minutes)) }

@@ -1,0 +1,90 @@
+// Answers each line that the player types. Nothing here uses a port.
+import ./commands { Command, Refusal, Screen }
+import ./crew { Person }
+import ./layout { paragraphs }
+import ./plan { Plan }
+import ./report
+import ./screens
+import ./season { Season }
+
+pub type Game {
+  seed: Int,
+  season: Season,
+  plan: Plan = Plan { lineup: Person.all.list(), mix: [1, 1, 1, 1], inspections: [] },
+  pub readonly has_quit: Bool = false,
+}
+
+pub fn Game.new(seed: Int) -> Game { Game { seed, season: Season(seed) } }
+
+pub fn Game.opening(self) -> Text {
+  paragraphs([screens.welcome(@seed), screens.show_crew(@season.crew), @status()])
+}
+
+// Returns the lines to print, or none for a blank line.
+pub fn Game.answer(edit self, line: Str) -> Text? {
+  command = commands.parse(line) catch refusal { return refusal.message }
+  @obey(try command) catch refusal { refusal.message }
+}
+
+fn Game.obey(edit self, command: Command) -> Text {
+  // A command that's refused changes nothing.
+  claim if fails { identical(self, old self) }
+
+  // Nothing but a shift changes anyone's skill, the shelf or the cash box.
+  claim if command is not :run { identical(@season, old @season) }
+
+  match command {
+    :show(screen) => @show(screen)
+    :lineup(lineup) => {
+      @check_open()
+      @plan.lineup = lineup
+      screens.lineup_line(@plan)
+    }
+    :mix(mix) => {
+      @check_open()
+      @plan.mix = mix
+      screens.mix_line(@plan)
+    }
+    :inspect(benches) => {
+      @check_open()
+      @plan.inspections = benches
+      screens.inspections_line(@plan)
+    }
+    :run => {
+      @check_open()
+      @season.work_a_day(@plan)
+      paragraphs([report.show_day(@season.days[@season.days.size - 1]), @status()])
+    }
+    :quit => {
+      @has_quit = true
+      "You lock up with {@season.coins()} coins. To play this season again: --seed {@seed}"
+    }
+  }
+}
+
+fn Game.show(self, screen: Screen) -> Text {
+  match screen {
+    :help => screens.help()
+    :plan => screens.show_plan(@plan)
+    :orders => {
+      @check_open()
+      screens.show_orders(@season)
+    }
+    :crew => screens.show_crew(@season.crew)
+    :toys => screens.show_toys()
+  }
+}
+
+fn Game.status(self) -> Text {
+  if @season.is_over() {
+    "=== The season is over: {@season.coins()} coins ==="
+  } else {
+    screens.morning(@season, @plan)
+  }
+}
+
+fn Game.check_open(self) {
+  if @season.is_over() {
+    fail Refusal { message: "The workshop has closed for the holiday. Look around, or quit." }
+  }
+}

@@ -1,0 +1,124 @@
+// What the player reads while planning a shift.
+import ./crew { Worker }
+import ./layout { bench_heading, bench_row, columns, indented, or_dot, paragraphs }
+import ./orders { day_count }
+import ./plan { Plan }
+import ./season { Season, apology_for }
+import ./toy { seconds_to_inspect }
+import ./workshop { Bench, Kind }
+
+pub fn welcome(seed: Int) -> Text {
+  """
+    THE WOODEN TOY LINE (seed {seed})
+
+    The holiday is {day_count} days away. You have eight benches, five workers and a pile
+    of orders. Each worker carries a toy from bench to bench. Whoever finishes one
+    walks back and takes over the previous worker's toy, and that worker does the
+    same, until the first one starts afresh at the saw. Nobody may overtake, and
+    people only get better at the steps that they end up doing.
+
+    Set the lineup, the mix and where to inspect, then run. Type help to see how.
+    """
+}
+
+pub fn help() -> Text {
+  """
+    Plan the shift (the plan stands until you change it, and names can be shortened)
+      lineup dev ada cleo   who works, from the saw end; the rest stay home unpaid
+      mix 3 tops 1 train    which toys to start, and in what proportions
+      inspect sand wrap     check each toy after these steps, or: inspect none
+      run                   work the shift, and send out the day's orders
+
+    Look around
+      plan, orders, crew, toys, help, quit
+
+    An inspection takes {seconds_to_inspect} seconds, finds every defect made so far, and scraps the
+    toy if it has any. A faulty toy that gets out comes back, and costs an apology.
+    """
+}
+
+pub fn morning(season: Season, plan: Plan) -> Text {
+  paragraphs([
+    "=== Day {season.today()} of {day_count}: {season.coins()} coins ===",
+    show_orders(season),
+    show_plan(plan),
+  ])
+}
+
+pub fn show_plan(plan: Plan) -> Text {
+  "The plan\n" + indented([lineup_line(plan), mix_line(plan), inspections_line(plan)])
+}
+
+pub fn lineup_line(plan: Plan) -> Text {
+  names = plan.lineup.map(person => "{person.title}").join(" > ")
+  "Lineup: {names} (wages {plan.lineup.sum(person => person.wage)})"
+}
+
+pub fn mix_line(plan: Plan) -> Text {
+  kinds = Kind.all.filter(kind => plan.mix[Int(kind)] > 0)
+  "Mix: " + kinds.map(kind => kind.counted(plan.mix[Int(kind)])).join(", ")
+}
+
+pub fn inspections_line(plan: Plan) -> Text {
+  if plan.inspections.is_empty() { return "Inspect: none" }
+  "Inspect: after " + plan.inspections.map(bench => "{bench.name}").join(", ")
+}
+
+pub fn show_orders(season: Season) -> Text {
+  var rows: List<List<Text>> = [["due", "for", "order", "to make", "pays", "bonus"]]
+  var shelf = copy season.shelf
+  for order in season.open_orders() {
+    to_make = order.count - shelf.deliver(order).sent
+    rows.push([
+      if order.due == season.today() { "tonight" } else { "day {order.due}" },
+      order.customer,
+      order.kind.counted(order.count),
+      or_dot(to_make),
+      "{order.count * order.kind.price}",
+      "{order.bonus}",
+    ])
+  }
+
+  "Orders (paid by the toy, and the bonus is for a whole order on its day)\n"
+    + columns(rows, text_columns: 3)
+    + "\n  On the shelf: {shelf_contents(season)}"
+}
+
+pub fn shelf_contents(season: Season) -> Text {
+  kinds = Kind.all.filter(kind => season.shelf.count(kind) > 0)
+  if kinds.is_empty() { return "nothing" }
+  kinds.map(kind => kind.counted(season.shelf.count(kind))).join(", ")
+}
+
+pub fn show_crew(crew: [Worker]) -> Text {
+  var people = List<List<Text>>()
+  var paces = [bench_heading()].list()
+  var risks = [bench_heading()].list()
+  for worker in crew {
+    person = worker.person
+    people.push([person.title, person.about, "{person.wage} a shift"])
+    paces.push(bench_row(person.title, bench => "{worker.pace(bench)}"))
+    risks.push(bench_row(person.title, bench => (F64(worker.slip_risk(bench)) / 100.0).to_fixed(1)))
+  }
+
+  paragraphs([
+    "The crew\n" + columns(people, text_columns: 2),
+    "Pace at each step (100 is standard)\n" + columns(paces),
+    "Slips in 1,000 minutes' worth of work\n" + columns(risks),
+  ])
+}
+
+pub fn show_toys() -> Text {
+  var rows = [bench_heading() + ["total"]].list()
+  var costs: List<List<Text>> = [["", "price", "wood", "apology"]]
+  for kind in Kind.all {
+    minutes = bench_row(kind.name, (bench: Bench) => or_dot(kind.minutes[Int(bench)]))
+    rows.push(minutes + ["{kind.total_minutes()}"])
+    costs.push([kind.name, "{kind.price}", "{kind.wood}", "{apology_for(kind)}"])
+  }
+
+  paragraphs([
+    "Minutes at each step, at a pace of 100 (a shift is 480)\n" + columns(rows),
+    "Coins for each toy\n" + columns(costs),
+  ])
+}
