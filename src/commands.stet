@@ -5,7 +5,7 @@ import ./plan { Lineup, Mix, Share, max_share }
 import ./workshop { Bench, Kind, kind_count }
 
 // The screens that are shown by typing just their name.
-pub type Screen = help | plan | orders | crew | toys
+pub type Screen = help | plan | orders | crew | toys | report
 
 pub type Command = show(Screen) | lineup(Lineup) | mix(Mix) | inspect(List<Bench>) | run | quit
 

@@ -5,7 +5,7 @@ import ./layout { paragraphs }
 import ./plan { Plan }
 import ./report
 import ./screens
-import ./season { Season }
+import ./season { Day, Season }
 
 pub type Game {
   seed: Int,
@@ -72,7 +72,12 @@ fn Game.show(self, screen: Screen) -> Text {
     }
     :crew => screens.show_crew(@season.crew)
     :toys => screens.show_toys()
+    :report => report.show_day(@last_day())
   }
+}
+
+fn Game.last_day(self) -> read Day {
+  @season.days.last() else fail Refusal { message: "Run a shift first." }
 }
 
 fn Game.status(self) -> Text {

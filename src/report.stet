@@ -1,17 +1,86 @@
 // The report on a day's work.
-import ./layout { columns, or_dot, paragraphs }
-import ./line { Fate }
+import ./layout { bench_heading, bench_row, columns, or_dot, paragraphs }
+import ./line { Activity, Fate, Post }
 import ./orders { Delivery }
 import ./season { Day }
-import ./shift { Shift, clock }
-import ./workshop { Kind }
+import ./shift { Shift, clock, to_minutes }
+import ./workshop { Bench, Kind }
 
 pub fn show_day(day: Day) -> Text {
   paragraphs([
     "--- Report on day {day.number}: the last toy came off at {clock(day.shift.seconds)} ---",
+    handoffs(day.shift),
+    time_spent(day.shift),
+    learning(day.shift),
+    defects(day.shift),
     output(day.shift),
     accounts(day),
   ])
+}
+
+fn handoffs(shift: Shift) -> Text {
+  posts = shift.line.posts
+  if posts.size == 1 {
+    return "No handoffs: {posts[0].worker.person.title} worked alone."
+  }
+
+  var rows = [bench_heading() + ["total"]].list()
+  for place in 1..posts.size {
+    giver = posts[place - 1].worker.person
+    made = shift.line.handoffs.filter(handoff => handoff.giver == giver)
+    label = "{giver.title} > {posts[place].worker.person.title}"
+    counts = bench_row(label, bench => or_dot(made.count(handoff => handoff.bench == bench)))
+    rows.push(counts + ["{made.size}"])
+  }
+
+  "Handoffs, by where they happened\n" + columns(rows)
+}
+
+fn time_spent(shift: Shift) -> Text {
+  var rows: List<List<Text>> = [
+    [""] + Activity.all.map(activity => activity.name) + ["waited most at"],
+  ]
+  for post in shift.line.posts {
+    person = post.worker.person
+    minutes = Activity.all.map(activity => or_dot(to_minutes(shift.seconds_on(person, activity))))
+    has_waited = to_minutes(shift.seconds_on(person, :waiting)) > 0
+    rows.push(
+      [person.title] + minutes + [if has_waited { shift.longest_wait(person).name } else { "." }]
+    )
+  }
+
+  "Minutes spent\n" + columns(rows)
+}
+
+fn learning(shift: Shift) -> Text {
+  rows = shift.line.posts.map(
+    post => bench_row(post.worker.person.title, bench => progress(post, bench))
+  )
+  "Who learned what (pace this morning + gain, at the steps that they worked on)\n"
+    + columns([bench_heading()] + rows)
+}
+
+fn progress(post: Post, bench: Bench) -> Text {
+  if post.worker.practice_at(bench) == post.this_morning.practice_at(bench) { return "." }
+  before = post.this_morning.pace(bench)
+  "{before}+{post.worker.pace(bench) - before}"
+}
+
+fn defects(shift: Shift) -> Text {
+  all = shift.line.finished.flat_map(done => done.toy.defects)
+  if all.is_empty() { return "No defects at all!" }
+
+  var rows = [bench_heading() + ["total"]].list()
+  for post in shift.line.posts {
+    own = all.filter(defect => defect.person == post.worker.person)
+    counts = bench_row(
+      post.worker.person.title,
+      bench => or_dot(own.count(defect => defect.bench == bench)),
+    )
+    rows.push(counts + [or_dot(own.size)])
+  }
+
+  "Defects, by the step that caused them\n" + columns(rows)
 }
 
 fn output(shift: Shift) -> Text {

@@ -32,6 +32,9 @@ pub fn help() -> Text {
     Look around
       plan, orders, crew, toys, help, quit
 
+    Look back at the last shift
+      report                handoffs, waiting, learning, defects and coins
+
     An inspection takes {seconds_to_inspect} seconds, finds every defect made so far, and scraps the
     toy if it has any. A faulty toy that gets out comes back, and costs an apology.
     """

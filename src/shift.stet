@@ -53,9 +53,16 @@ pub fn Shift.seconds_on(self, person: Person, activity: Activity) -> Int {
   Bench.all.sum(bench => @seconds_at(person, bench, activity))
 }
 
+pub fn Shift.longest_wait(self, person: Person) -> Bench {
+  Bench.all.max_by(bench => @seconds_at(person, bench, :waiting)) else panic("there are benches")
+}
+
 pub fn Shift.count(self, kind: Kind, fate: Fate) -> Size {
   @line.finished.count(done => done.toy.kind == kind and done.fate == fate)
 }
+
+// Rounds to the nearest minute.
+pub fn to_minutes(seconds: Int) -> Int { (seconds + 30) / 60 }
 
 // Returns the time of day that many seconds into a shift, such as "09:05".
 pub fn clock(second: Int) -> Text {
