@@ -5,9 +5,16 @@ import ./plan { Lineup, Mix, Share, max_share }
 import ./workshop { Bench, Kind, kind_count }
 
 // The screens that are shown by typing just their name.
-pub type Screen = help | plan | orders | crew | toys | report
+pub type Screen = help | plan | orders | crew | toys | report | defects
 
-pub type Command = show(Screen) | lineup(Lineup) | mix(Mix) | inspect(List<Bench>) | run | quit
+pub type Command =
+  | show(Screen)
+  | lineup(Lineup)
+  | mix(Mix)
+  | inspect(List<Bench>)
+  | card(Int)
+  | run
+  | quit
 
 // A line that can't be carried out, and what to tell the player.
 pub data Refusal { message: Text }
@@ -22,6 +29,7 @@ pub fn parse(line: Str) -> Command? {
     "lineup" => :lineup(parse_lineup(rest))
     "mix" => :mix(parse_mix(rest))
     "inspect" => :inspect(parse_inspections(rest))
+    "card" => :card(parse_toy_number(rest))
     else => {
       command = bare_command(verb)
       if not rest.is_empty() { fail Refusal { message: "Type {verb} by itself." } }
@@ -92,6 +100,11 @@ fn parse_inspections(words: [Str]) -> List<Bench> {
 
   chosen = words.map(word => choose(word, "bench", Bench.all.map(each => each.name)))
   Bench.all.filter(bench => chosen.has(Int(bench)))
+}
+
+fn parse_toy_number(words: [Str]) -> Int {
+  if words is [word] and word.trim_prefix("#").to_int() is some(number) { return number }
+  fail Refusal { message: "Give a toy's number, as in: card 12" }
 }
 
 // Returns the position of the one name that begins with `word`.

@@ -5,6 +5,7 @@ fn refusal(line: Str) -> Text {
 
 expect parse("") is none and parse(" \t, ") is none
 expect parse(" RUN ") == :run and parse("crew") == :show(:crew)
+expect parse("card #12") == :card(12) and refusal("card") == "Give a toy's number, as in: card 12"
 
 test "names can be shortened, and separated by commas" {
   expect parse("lineup Dev, ada,BO") == :lineup([:dev, :ada, :bo])
@@ -41,6 +42,6 @@ test "a share is checked as it's read" {
 }
 
 test "no line makes the parser panic, or sends a control character back" (rest: Text) {
-  verb = each("", "lineup ", "mix ", "inspect ")
+  verb = each("", "lineup ", "mix ", "inspect ", "card ")
   expect refusal(verb + rest).bytes.all(byte => byte >= ' ')
 }

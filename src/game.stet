@@ -6,6 +6,7 @@ import ./plan { Plan }
 import ./report
 import ./screens
 import ./season { Day, Season }
+import ./tracing
 
 pub type Game {
   seed: Int,
@@ -50,6 +51,12 @@ fn Game.obey(edit self, command: Command) -> Text {
       @plan.inspections = benches
       screens.inspections_line(@plan)
     }
+    :card(number) => {
+      worked = @last_day().shift
+      tracing.show_card(worked, number) else fail Refusal {
+        message: "The last shift's toys are numbered 1 to {worked.line.started}.",
+      }
+    }
     :run => {
       @check_open()
       @season.work_a_day(@plan)
@@ -73,6 +80,7 @@ fn Game.show(self, screen: Screen) -> Text {
     :crew => screens.show_crew(@season.crew)
     :toys => screens.show_toys()
     :report => report.show_day(@last_day())
+    :defects => tracing.show_defects(@last_day().shift)
   }
 }
 

@@ -34,6 +34,8 @@ pub fn help() -> Text {
 
     Look back at the last shift
       report                handoffs, waiting, learning, defects and coins
+      defects               each defect, and the step that caused it
+      card 12               who did what to toy 12
 
     An inspection takes {seconds_to_inspect} seconds, finds every defect made so far, and scraps the
     toy if it has any. A faulty toy that gets out comes back, and costs an apology.
