@@ -2,6 +2,7 @@
 import printf
 import ./crew { Person }
 import ./plan { Lineup, Mix, Share, max_share }
+import ./shift { opening_hour }
 import ./workshop { Bench, Kind, kind_count }
 
 // The screens that are shown by typing just their name.
@@ -13,6 +14,7 @@ pub type Command =
   | mix(Mix)
   | inspect(List<Bench>)
   | card(Int)
+  | watch(minute: Int)  // since the shift began
   | run
   | quit
 
@@ -30,6 +32,7 @@ pub fn parse(line: Str) -> Command? {
     "mix" => :mix(parse_mix(rest))
     "inspect" => :inspect(parse_inspections(rest))
     "card" => :card(parse_toy_number(rest))
+    "watch" => :watch(parse_time(rest))
     else => {
       command = bare_command(verb)
       if not rest.is_empty() { fail Refusal { message: "Type {verb} by itself." } }
@@ -105,6 +108,22 @@ fn parse_inspections(words: [Str]) -> List<Bench> {
 fn parse_toy_number(words: [Str]) -> Int {
   if words is [word] and word.trim_prefix("#").to_int() is some(number) { return number }
   fail Refusal { message: "Give a toy's number, as in: card 12" }
+}
+
+// Reads "14" or "14:30", and returns the minutes since the shift began.
+fn parse_time(words: [Str]) -> Int {
+  if words.is_empty() { return 0 }
+
+  (hours, minutes) = words[0].cut(':')
+  if words.size == 1
+      and hours.to_int() is some(hour)
+      and 0 <= hour < 24
+      and (minutes else "0").to_int() is some(minute)
+      and 0 <= minute < 60 {
+    return 60 * (hour - opening_hour) + minute
+  }
+
+  fail Refusal { message: "Give a time of day, as in: watch 14:30" }
 }
 
 // Returns the position of the one name that begins with `word`.

@@ -36,12 +36,19 @@ test "a mix has to make something, and every number has to belong to a toy" {
   expect refusal(line) == "Put a number before each toy to make, as in: mix 3 tops 1 train"
 }
 
+test "a time is on the 24-hour clock" {
+  expect parse("watch") == :watch(0) and parse("watch 9") == :watch(60)
+  expect parse("watch 14:30") == :watch(390)
+  time = each("noon", "24", "9:60", "9:", "9 30", "9223372036854775807")
+  expect refusal("watch {time}") == "Give a time of day, as in: watch 14:30"
+}
+
 test "a share is checked as it's read" {
   number = each("1000", "-1", "1.5", "99999999999999999999")
   expect refusal("mix {number} tops") == "\"{number}\" isn't a whole number from 0 to 999."
 }
 
 test "no line makes the parser panic, or sends a control character back" (rest: Text) {
-  verb = each("", "lineup ", "mix ", "inspect ", "card ")
+  verb = each("", "lineup ", "mix ", "inspect ", "card ", "watch ")
   expect refusal(verb + rest).bytes.all(byte => byte >= ' ')
 }

@@ -3,9 +3,11 @@ import ./commands { Command, Refusal, Screen }
 import ./crew { Person }
 import ./layout { paragraphs }
 import ./plan { Plan }
+import ./replay
 import ./report
 import ./screens
 import ./season { Day, Season }
+import ./shift { clock }
 import ./tracing
 
 pub type Game {
@@ -55,6 +57,12 @@ fn Game.obey(edit self, command: Command) -> Text {
       worked = @last_day().shift
       tracing.show_card(worked, number) else fail Refusal {
         message: "The last shift's toys are numbered 1 to {worked.line.started}.",
+      }
+    }
+    :watch(minute) => {
+      worked = @last_day().shift
+      replay.show_replay(worked, minute) else fail Refusal {
+        message: "The last shift ran from {clock(0)} to {clock(worked.seconds)}.",
       }
     }
     :run => {

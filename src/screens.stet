@@ -36,6 +36,7 @@ pub fn help() -> Text {
       report                handoffs, waiting, learning, defects and coins
       defects               each defect, and the step that caused it
       card 12               who did what to toy 12
+      watch 10:30           half an hour of the line, minute by minute
 
     An inspection takes {seconds_to_inspect} seconds, finds every defect made so far, and scraps the
     toy if it has any. A faulty toy that gets out comes back, and costs an apology.

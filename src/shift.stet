@@ -8,9 +8,13 @@ import ./workshop { Bench, Kind }
 pub const opening_hour = 8
 pub const seconds_until_bell = 8 * 3600
 
+// Where a worker was at one moment, and what they were doing.
+pub data Sighting { person: Person, bench: Bench, toy_number: Int?, activity: Activity }
+
 pub type Shift {
   pub readonly line: Line,
   pub readonly seconds: Size = 0,
+  pub readonly snapshots: List<List<Sighting>> = [],  // one a minute, each in the lineup's order
   seconds_spent: Map<(Person, Bench, Activity), Int> = Map(),
 }
 
@@ -30,6 +34,7 @@ pub fn run(plan: Plan, crew: [Worker], edit luck: random.Rng) -> Shift {
 
 // The front of the line moves first, so that a bench is free as soon as its toy has left.
 fn Shift.tick(edit self, sequence: [Kind], edit luck: random.Rng) {
+  var activities = List.filled(@line.posts.size, Activity.waiting)
   for place in reverse 0..@line.posts.size {
     next = if @seconds < seconds_until_bell {
       sequence[@line.started % sequence.size]
@@ -37,12 +42,29 @@ fn Shift.tick(edit self, sequence: [Kind], edit luck: random.Rng) {
       none
     }
 
-    activity = @line.turn(place, @seconds, next, edit luck)
-    post = @line.posts[place]
-    @seconds_spent.increment((post.worker.person, post.bench, activity))
+    activities[place] = @line.turn(place, @seconds, next, edit luck)
   }
 
+  @record(activities)
   @seconds += 1
+}
+
+fn Shift.record(edit self, activities: [Activity]) {
+  sightings = List.filled_by(activities.size, place => {
+    post = @line.posts[place]
+    Sighting {
+      person: post.worker.person,
+      bench: post.bench,
+      toy_number: post.toy?.number,
+      activity: activities[place],
+    }
+  })
+
+  for seen in sightings {
+    @seconds_spent.increment((seen.person, seen.bench, seen.activity))
+  }
+
+  if @seconds % 60 == 0 { @snapshots.push(sightings) }
 }
 
 pub fn Shift.seconds_at(self, person: Person, bench: Bench, activity: Activity) -> Int {

@@ -1,0 +1,31 @@
+import ./plan { Plan }
+import ./season { Season }
+
+fn sample_shift() -> Shift {
+  var season = Season(1)
+  season.work_a_day(Plan {
+    lineup: [:effie, :cleo, :bo],
+    mix: [24, 0, 19, 0],
+    inspections: [:sand],
+  })
+
+  season.days[0].shift
+}
+
+test "a symbol says who it is, what they hold and what they're doing" {
+  bo = Sighting { person: :bo, bench: :saw, toy_number: 7, activity: :making }
+  expect symbol(bo) == "B7" and symbol(Sighting { ..bo, activity: :inspecting }) == "B7?"
+  expect symbol(Sighting { ..bo, toy_number: none, activity: :waiting }) == "b!"
+}
+
+test "every minute of a shift can be watched, and shows the workers in the lineup's order" {
+  shift = sample_shift()
+  minutes = shift.seconds.ceil_div(60)
+  expect show_replay(shift, -1) is none and show_replay(shift, minutes) is none
+  for from in 0..minutes {
+    shown = show_replay(shift, from) else panic("the shift was running")
+    rows = shown.lines()[2..].list()
+    expect rows.size == min(30, minutes - from) and rows[0].starts_with("  {clock(60 * from)}")
+    expect rows[0].lower_ascii().bytes.filter(byte => byte.is_letter()) == "ecb".bytes
+  }
+}
