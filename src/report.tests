@@ -62,7 +62,7 @@ test "a whole report" {
       Pemberton's Store: all 19 horses, with the bonus   578
       Wages                                             -350
       Wood                                              -182
-      Apologies for returned toys                        -43
-      The day's profit                                   353
+      Apologies for returned toys                        -86
+      The day's profit                                   310
     """
 }

@@ -21,7 +21,7 @@ pub fn Day.apologies(self) -> Int {
 pub fn Day.profit(self) -> Int { @takings() - @wages() - @wood() - @apologies() }
 
 // What it costs to make amends for a faulty toy that left the workshop.
-pub fn apology_for(kind: Kind) -> Int { kind.price / 2 }
+pub fn apology_for(kind: Kind) -> Int { kind.price }
 
 pub type Season {
   pub readonly crew: List<Worker>,  // in the order of `Person.all`

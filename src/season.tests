@@ -40,7 +40,7 @@ test "the cash box matches a count made toy by toy" {
       if done.toy.defects.is_empty() {
         shelved.push(done.toy.kind)
       } else if done.toy.defects.all(defect => Int(defect.bench) > Int(Bench.sand)) {
-        coins -= done.toy.kind.price / 2
+        coins -= done.toy.kind.price
       }
     }
 
