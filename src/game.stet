@@ -5,6 +5,7 @@ import ./layout { paragraphs }
 import ./plan { Plan }
 import ./replay
 import ./report
+import ./rival
 import ./screens
 import ./season { Day, Season }
 import ./shift { clock }
@@ -13,14 +14,17 @@ import ./tracing
 pub type Game {
   seed: Int,
   season: Season,
+  martas_coins: Int,
   plan: Plan = Plan { lineup: Person.all.list(), mix: [1, 1, 1, 1], inspections: [] },
   pub readonly has_quit: Bool = false,
 }
 
-pub fn Game.new(seed: Int) -> Game { Game { seed, season: Season(seed) } }
+pub fn Game.new(seed: Int) -> Game {
+  Game { seed, season: Season(seed), martas_coins: rival.martas_coins(seed) }
+}
 
 pub fn Game.opening(self) -> Text {
-  paragraphs([screens.welcome(@seed), screens.show_crew(@season.crew), @status()])
+  paragraphs([screens.welcome(@seed, @martas_coins), screens.show_crew(@season.crew), @status()])
 }
 
 // Returns the lines to print, or none for a blank line.
@@ -98,7 +102,7 @@ fn Game.last_day(self) -> read Day {
 
 fn Game.status(self) -> Text {
   if @season.is_over() {
-    "=== The season is over: {@season.coins()} coins ==="
+    screens.ending(@season, @martas_coins)
   } else {
     screens.morning(@season, @plan)
   }

@@ -39,6 +39,7 @@ test "there's no eighth shift" with scenarios {
   scenarios.run(main, autostart: false, () => {
     printed = replies("run\n".repeat(8))
     expect printed.count("Report on day") == 7
+    expect printed.contains("[   ] Marta quietly takes back her keys.")
     expect printed.ends_with("The workshop has closed for the holiday. Look around, or quit.\n\n")
   })
 }

@@ -3,11 +3,12 @@ import ./crew { Worker }
 import ./layout { bench_heading, bench_row, columns, indented, or_dot, paragraphs }
 import ./orders { day_count }
 import ./plan { Plan }
+import ./rival { judge }
 import ./season { Season, apology_for }
 import ./toy { seconds_to_inspect }
 import ./workshop { Bench, Kind }
 
-pub fn welcome(seed: Int) -> Text {
+pub fn welcome(seed: Int, martas_coins: Int) -> Text {
   """
     THE WOODEN TOY LINE (seed {seed})
 
@@ -17,6 +18,7 @@ pub fn welcome(seed: Int) -> Text {
     same, until the first one starts afresh at the saw. Nobody may overtake, and
     people only get better at the steps that they end up doing.
 
+    Marta, who ran the place last year, would clear {martas_coins} coins. Can you beat her?
     Set the lineup, the mix and where to inspect, then run. Type help to see how.
     """
 }
@@ -51,6 +53,23 @@ pub fn morning(season: Season, plan: Plan) -> Text {
   ])
 }
 
+pub fn ending(season: Season, martas_coins: Int) -> Text {
+  deliveries = season.days.flat_map(day => day.deliveries)
+  filled = deliveries.count(delivery => delivery.is_complete())
+  sent = deliveries.sum(delivery => delivery.sent)
+  verdict = judge(season.coins(), martas_coins)
+  """
+    === The season is over: {season.coins()} coins, against Marta's {martas_coins} ===
+
+      You filled {filled} of {deliveries.size} orders, and {sent.with_noun("good toy", "good toys")} went out.
+      Left on the shelf: {shelf_contents(season)}
+
+      {verdict.stars} {verdict.words}
+
+    Type crew to see how far everyone has come, or quit.
+    """
+}
+
 pub fn show_plan(plan: Plan) -> Text {
   "The plan\n" + indented([lineup_line(plan), mix_line(plan), inspections_line(plan)])
 }
@@ -72,9 +91,7 @@ pub fn inspections_line(plan: Plan) -> Text {
 
 pub fn show_orders(season: Season) -> Text {
   var rows: List<List<Text>> = [["due", "for", "order", "to make", "pays", "bonus"]]
-  var shelf = copy season.shelf
-  for order in season.open_orders() {
-    to_make = order.count - shelf.deliver(order).sent
+  for (order, to_make) in season.backlog() {
     rows.push([
       if order.due == season.today() { "tonight" } else { "day {order.due}" },
       order.customer,
@@ -90,7 +107,7 @@ pub fn show_orders(season: Season) -> Text {
     + "\n  On the shelf: {shelf_contents(season)}"
 }
 
-pub fn shelf_contents(season: Season) -> Text {
+fn shelf_contents(season: Season) -> Text {
   kinds = Kind.all.filter(kind => season.shelf.count(kind) > 0)
   if kinds.is_empty() { return "nothing" }
   kinds.map(kind => kind.counted(season.shelf.count(kind))).join(", ")

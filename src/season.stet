@@ -49,6 +49,13 @@ pub fn Season.open_orders(self) -> List<Order> {
   @orders.filter(order => @today() <= order.due <= @today() + days_of_notice)
 }
 
+// Each open order, and how many of its toys aren't on the shelf yet. Earlier orders have first
+// call.
+pub fn Season.backlog(self) -> List<(Order, Int)> {
+  var shelf = copy @shelf
+  @open_orders().map(order => (order, order.count - shelf.deliver(order).sent))
+}
+
 // Runs today's shift, shelves the good toys and sends out the orders that are due.
 pub fn Season.work_a_day(edit self, plan: Plan) {
   require not @is_over()
