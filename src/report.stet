@@ -1,5 +1,6 @@
 // The report on a day's work.
-import ./layout { bench_heading, bench_row, columns, or_dot, paragraphs }
+import ./advice
+import ./layout { bench_heading, bench_row, columns, indented, or_dot, paragraphs }
 import ./line { Activity, Fate, Post }
 import ./orders { Delivery }
 import ./season { Day }
@@ -15,6 +16,7 @@ pub fn show_day(day: Day) -> Text {
     defects(day.shift),
     output(day.shift),
     accounts(day),
+    remarks(day.shift),
   ])
 }
 
@@ -106,6 +108,11 @@ fn accounts(day: Day) -> Text {
 
   rows.push(["The day's profit", "{day.profit()}"])
   "Coins\n" + columns(rows)
+}
+
+fn remarks(shift: Shift) -> Text {
+  lines = advice.remarks(shift)
+  if lines.is_empty() { "" } else { "Marta says\n" + indented(lines) }
 }
 
 fn describe(delivery: Delivery) -> Text {

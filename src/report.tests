@@ -64,5 +64,9 @@ test "a whole report" {
       Wood                                              -182
       Apologies for returned toys                        -86
       The day's profit                                   310
+
+    Marta says
+      Dev waited 371 minutes. Fewer workers, or toys of a like size, would jam less.
+      5 toys came back. Inspecting after oil would have caught 4 of them.
     """
 }
