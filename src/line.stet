@@ -78,7 +78,7 @@ pub type Line {
   // Everyone keeps their place in the lineup.
   claim every method {
     @posts.size == (old @posts).size and every place in 0..@posts.size {
-      @posts[place].worker.person == (old @posts)[place].worker.person
+      @posts[place].this_morning == (old @posts)[place].this_morning
     }
   }
 

@@ -1,10 +1,10 @@
 // A whole game: the crew, the orders and the cash box, from one day to the next.
 import random
-import ./crew { Worker, hire }
+import ./crew { Person, Worker, hire, person_count }
 import ./orders { Delivery, Order, Shelf, day_count, days_of_notice, draw_orders }
 import ./plan { Plan }
 import ./shift { Shift }
-import ./workshop { Kind }
+import ./workshop { Bench, Kind }
 
 pub data Day { number: Int, shift: Shift, deliveries: List<Delivery> }
 
@@ -30,6 +30,7 @@ pub type Season {
   orders: List<Order>,
   luck: random.Rng,
 }
+  claim @crew.size == person_count and every place, worker in @crew { Int(worker.person) == place }
 
 pub fn Season.new(seed: Int) -> Season {
   var luck = random.new(seed)
@@ -59,6 +60,18 @@ pub fn Season.backlog(self) -> List<(Order, Int)> {
 // Runs today's shift, shelves the good toys and sends out the orders that are due.
 pub fn Season.work_a_day(edit self, plan: Plan) {
   require not @is_over()
+
+  // A day adds to a worker's practice exactly their work on that day's toys, and a day off adds
+  // none.
+  claim @days.size == old @days.size + 1
+  claim every person: Person, step: Bench {
+    @crew[Int(person)].practice_at(step) - (old @crew)[Int(person)].practice_at(step)
+      == if plan.lineup.has(person) {
+        @days[@days.size - 1].shift.line.finished.sum(done => done.toy.work_by(person, step))
+      } else {
+        0
+      }
+  }
 
   number = @today()
   worked = shift.run(plan, @crew, edit @luck)

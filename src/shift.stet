@@ -23,6 +23,12 @@ pub fn run(plan: Plan, crew: [Worker], edit luck: random.Rng) -> Shift {
   // No toy is left on the line overnight.
   claim result.line.finished.size == result.line.started
 
+  // Those in the lineup take their places with the skill that they already had.
+  claim result.line.posts.size == plan.lineup.size
+  claim every place, person in plan.lineup {
+    result.line.posts[place].this_morning == crew[Int(person)]
+  }
+
   sequence = plan.sequence()
   var shift = Shift { line: Line(plan.lineup.map(person => crew[Int(person)]), plan.inspections) }
   while shift.seconds < seconds_until_bell or not shift.line.is_clear() {
