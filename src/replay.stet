@@ -16,7 +16,7 @@ pub fn show_replay(shift: Shift, from: Int) -> Text? {
     }))
   }
 
-  "B7 is Bo with toy 7, and b is Bo empty-handed. ! is waiting, and ? is inspecting.\n"
+  "B7 is Bo with toy 7, b is Bo empty-handed, ! is waiting and ? is inspecting.\n"
     + columns(rows, text_columns: rows[0].size)
 }
 
