@@ -12,3 +12,20 @@
 4. Skill grows only from steps performed, and never shrinks.
 5. Each defect is traced to the step that caused it, and to the worker whose hands were on the toy.
 6. No toy vanishes or is counted twice, and a faulty toy never gets past an inspection or earns money.
+
+## Other rules that a player would notice
+- A shift starts at 08:00 with everyone at the saw, and the bell is at 16:00. Clearing the line after it costs no extra wages.
+- Of several empty-handed workers at the saw, the one furthest along the lineup starts the next toy.
+- Walking back takes 10 seconds a bench. Carrying a toy on, picking it up or putting it down takes one.
+- Waiting is standing with a finished step while the way is blocked, or empty-handed with nothing to take. Tidying is having nothing left to take after the bell.
+- A toy visits every bench, even one where it needs no work, and can be inspected there.
+- Whoever holds the toy inspects it. That teaches nothing, and a handoff keeps a part-done inspection.
+- Skill is kept for each step, whatever the toy. Pace rises from 60% toward 140% of a worker's speed, and slips fall toward a tenth.
+- A share in the mix is a whole number from 0 to 999. The kinds are spread evenly, and the pattern starts afresh each morning.
+- Two orders fall due each day, and are known two days ahead. Each goes out on its own evening with whatever the shelf has, and the rest of it lapses.
+- Spare good toys stay on the shelf for later orders, and are worth nothing after day 7.
+- Wood is paid for every toy started. A faulty toy that leaves the line comes back the same day, fills no order and costs its price.
+- Coins can go below zero, and the game goes on.
+- The seed decides which steps each worker knows at first, the orders and the slips. Nothing is saved.
+- The verdict is one star for half of Marta's coins, two for four fifths and three for beating her.
+- A mistaken command is explained on standard output and changes nothing. The end of input ends the game.
