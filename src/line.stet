@@ -57,6 +57,10 @@ pub type Line {
   }
   // Every toy that was started is either finished or in someone's hands.
   claim @started == @finished.size + @posts.count(post => post.toy is not none)
+  // Each toy that was started is in exactly one place, and there are no other toys.
+  claim every number: Int {
+    toys_numbered(@posts, @finished, number) == if 1 <= number <= @started { 1 } else { 0 }
+  }
   // Nobody stands in two places.
   claim every behind in 0..@posts.size, ahead in behind + 1..@posts.size {
     @posts[behind].worker.person != @posts[ahead].worker.person
@@ -81,6 +85,15 @@ pub type Line {
       @posts[place].this_morning == (old @posts)[place].this_morning
     }
   }
+  // A finished toy stays as it was, and so does the record of a handoff.
+  claim every method {
+    @finished.starts_with(old @finished) and @handoffs.starts_with(old @handoffs)
+  }
+
+spec fn toys_numbered(posts: [Post], finished: [Finished], number: Int) -> Int {
+  posts.count(post => post.toy is some(held) and held.number == number)
+    + finished.count(done => done.toy.number == number)
+}
 
 spec fn work_on_cards(posts: [Post], finished: [Finished], person: Person, step: Bench) -> Int {
   posts.sum(post => if post.toy is some(held) { held.work_by(person, step) } else { 0 })

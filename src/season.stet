@@ -1,6 +1,7 @@
 // A whole game: the crew, the orders and the cash box, from one day to the next.
 import random
 import ./crew { Person, Worker, hire, person_count }
+import ./line { Line }
 import ./orders { Delivery, Order, Shelf, day_count, days_of_notice, draw_orders }
 import ./plan { Plan }
 import ./shift { Shift }
@@ -75,9 +76,28 @@ pub fn Season.work_a_day(edit self, plan: Plan) {
 
   number = @today()
   worked = shift.run(plan, @crew, edit @luck)
-  for post in worked.line.posts { @crew[Int(post.worker.person)] = post.worker }
+  prove every person: Person {
+    plan.lineup.has(person) == worked.line.posts.any(post => post.worker.person == person)
+  }
+
+  prove every post in worked.line.posts { post.this_morning == @crew[Int(post.worker.person)] }
+  keep_skills(edit @crew, worked.line)
   deliveries = ship(edit @shelf, worked, @orders.filter(order => order.due == number))
   @days.push(Day { number, shift: worked, deliveries })
+}
+
+// Those who were on the line keep what they learned there, and nobody else changes.
+fn keep_skills(edit crew: List<Worker>, line: Line) {
+  proved require crew.size == person_count
+
+  claim crew.size == person_count
+  claim every post in line.posts { crew[Int(post.worker.person)] == post.worker }
+  claim every person: Person {
+    line.posts.any(post => post.worker.person == person)
+      or crew[Int(person)] == (old crew)[Int(person)]
+  }
+
+  for post in line.posts { crew[Int(post.worker.person)] = post.worker }
 }
 
 fn ship(edit shelf: Shelf, worked: Shift, due: [Order]) -> List<Delivery> {

@@ -23,6 +23,18 @@ pub fn run(plan: Plan, crew: [Worker], edit luck: random.Rng) -> Shift {
   // No toy is left on the line overnight.
   claim result.line.finished.size == result.line.started
 
+  // The toys that come off are the ones that were started, each of them once.
+  claim every number: Int {
+    result.line.finished.count(done => done.toy.number == number)
+      == if 1 <= number <= result.line.started { 1 } else { 0 }
+  }
+
+  // What they learn is exactly their work on the toys that came off.
+  claim every post in result.line.posts, step: Bench {
+    post.worker.practice_at(step) - post.this_morning.practice_at(step)
+      == result.line.finished.sum(done => done.toy.work_by(post.worker.person, step))
+  }
+
   // Those in the lineup take their places with the skill that they already had.
   claim result.line.posts.size == plan.lineup.size
   claim every place, person in plan.lineup {

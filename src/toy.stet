@@ -28,6 +28,8 @@ pub type Toy {
   }
   // Nobody is blamed for a step that they didn't work on.
   claim every defect in @defects { @card[Int(defect.bench)][Int(defect.person)] > 0 }
+  // A toy stays the toy that was started.
+  claim every method { @number == old @number and @kind == old @kind }
   // A defect is never dropped or rewritten.
   claim every method { @defects.starts_with(old @defects) }
 
