@@ -1,7 +1,7 @@
 // The assembly line, a second at a time. Workers carry toys forward, and walk back for more.
 import random
 import ./crew { Person, Worker }
-import ./toy { Toy }
+import ./toy { Toy, seconds_to_inspect }
 import ./workshop { Bench, Kind }
 
 pub const seconds_between_benches = 10
@@ -25,8 +25,8 @@ pub type Fate = good | scrapped | returned
 
 pub type Finished { pub readonly toy: Toy, pub readonly fate: Fate }
   claim (@fate == :good) == @toy.defects.is_empty()
-  // Only a toy with every step done leaves the workshop.
-  claim if @fate != :scrapped { @toy.bench == :wrap and @toy.work_left() == 0 }
+  // No toy comes off partway through a step, and only one with every step done leaves the workshop.
+  claim @toy.work_left() == 0 and (@fate == :scrapped or @toy.bench == :wrap)
 
 // `done` is the work that had been done at `bench` when the toy changed hands.
 pub data Handoff {
@@ -79,6 +79,15 @@ pub type Line {
     was_sound_when_inspected(done.toy, @inspections)
       and (done.fate == :scrapped) == (@inspections.has(done.toy.bench) and done.toy.is_faulty())
   }
+  // A toy has its whole inspection before it's carried on or comes off the line.
+  claim every post in @posts {
+    if post.toy is some(held) { was_inspected_in_full(held, @inspections) }
+  }
+  claim every done in @finished {
+    was_inspected_in_full(done.toy, @inspections)
+      and done.toy.seconds_inspected_at(done.toy.bench) == seconds_due(done.toy.bench, @inspections)
+  }
+  claim every method { @inspections == old @inspections }
   // Everyone keeps their place in the lineup.
   claim every method {
     @posts.size == (old @posts).size and every place in 0..@posts.size {
@@ -107,6 +116,23 @@ spec fn was_sound_when_inspected(toy: Toy, inspections: [Bench]) -> Bool {
   }
 }
 
+spec fn seconds_due(bench: Bench, inspections: [Bench]) -> Int {
+  if inspections.has(bench) { seconds_to_inspect } else { 0 }
+}
+
+// Whether the toy had exactly the inspection that was due at each bench that it has left, and any
+// at its own bench began after the work there was done.
+spec fn was_inspected_in_full(toy: Toy, inspections: [Bench]) -> Bool {
+  every step: Bench {
+    seconds = toy.seconds_inspected_at(step)
+    if Int(step) < Int(toy.bench) {
+      seconds == seconds_due(step, inspections)
+    } else {
+      seconds <= seconds_due(step, inspections) and (seconds == 0 or toy.work_left() == 0)
+    }
+  }
+}
+
 pub fn Line.new(lineup: [Worker], inspections: [Bench]) -> Line {
   require every behind in 0..lineup.size, ahead in behind + 1..lineup.size {
     lineup[behind].person != lineup[ahead].person
@@ -132,7 +158,7 @@ pub fn Line.turn(
   if held.work_left() > 0 {
     @work(place, second, edit luck)
     :making
-  } else if @inspections.has(held.bench) and not held.is_inspected() {
+  } else if @awaits_inspection(held) {
     if edit @posts[place].toy is some(inspected) { inspected.inspect_for_a_second() }
     :inspecting
   } else if not @fails_inspection(held) and held.bench.next() is some(bench) {
@@ -141,6 +167,10 @@ pub fn Line.turn(
     @finish(place)
     :walking
   }
+}
+
+fn Line.awaits_inspection(self, toy: Toy) -> Bool {
+  @inspections.has(toy.bench) and not toy.is_inspected()
 }
 
 fn Line.fails_inspection(self, toy: Toy) -> Bool { @inspections.has(toy.bench) and toy.is_faulty() }
@@ -161,7 +191,9 @@ fn Line.work(edit self, place: Size, second: Int, edit luck: random.Rng) {
 fn Line.carry(edit self, place: Size, bench: Bench) -> Activity {
   proved require place < @posts.size and @posts[place].toy is some(toy) and toy.work_left() == 0
   proved require Int(bench) == Int(@posts[place].bench) + 1
-  proved require @posts[place].toy is some(sound) and not @fails_inspection(sound)
+  proved require @posts[place].toy is some(sound)
+    and not @awaits_inspection(sound)
+    and not @fails_inspection(sound)
 
   would_overtake = @posts.get(place + 1) is some(ahead) and ahead.bench == @posts[place].bench
   if would_overtake or @has_toy_at(bench) { return :waiting }
@@ -178,6 +210,7 @@ fn Line.finish(edit self, place: Size) {
   proved require place < @posts.size
     and @posts[place].toy is some(held)
     and held.work_left() == 0
+    and not @awaits_inspection(held)
     and (held.bench == :wrap or @fails_inspection(held))
 
   toy = @posts[place].toy else panic("only a worker with a toy finishes one")

@@ -29,7 +29,10 @@ pub fn run(plan: Plan, crew: [Worker], edit luck: random.Rng) -> Shift {
       == if 1 <= number <= result.line.started { 1 } else { 0 }
   }
 
-  // What they learn is exactly their work on the toys that came off.
+  // The inspections are the ones that the player chose.
+  claim result.line.inspections == plan.inspections
+
+  // What each worker learns is exactly their work on the toys that came off.
   claim every post in result.line.posts, step: Bench {
     post.worker.practice_at(step) - post.this_morning.practice_at(step)
       == result.line.finished.sum(done => done.toy.work_by(post.worker.person, step))

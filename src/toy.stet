@@ -13,7 +13,7 @@ pub type Toy {
   pub readonly kind: Kind,
   pub readonly bench: Bench = :saw,
   pub readonly defects: List<Defect> = [],
-  pub readonly seconds_inspected: Size = 0,  // This counts only the bench that it's on.
+  seconds_inspected: [Size; bench_count] = [0; bench_count],
   card: [[Work; person_count]; bench_count] = [[0; person_count]; bench_count],
 }
   // No work is skipped, done twice or done ahead of time.
@@ -25,6 +25,10 @@ pub type Toy {
     } else {
       @card[Int(step)].sum() == 0
     }
+  }
+  // Nor is an inspection made ahead of time.
+  claim every step: Bench {
+    if Int(step) > Int(@bench) { @seconds_inspected[Int(step)] == 0 }
   }
   // Nobody is blamed for a step that they didn't work on.
   claim every defect in @defects { @card[Int(defect.bench)][Int(defect.person)] > 0 }
@@ -44,7 +48,9 @@ pub fn Toy.work_left(self) -> Int { @kind.work_at(@bench) - @done_at(@bench) }
 
 pub fn Toy.is_faulty(self) -> Bool { not @defects.is_empty() }
 
-pub fn Toy.is_inspected(self) -> Bool { @seconds_inspected >= seconds_to_inspect }
+pub fn Toy.seconds_inspected_at(self, bench: Bench) -> Size { @seconds_inspected[Int(bench)] }
+
+pub fn Toy.is_inspected(self) -> Bool { @seconds_inspected_at(@bench) >= seconds_to_inspect }
 
 // Does a second's work on the current step. All of a shift's practice and defects come from here.
 pub fn Toy.work(edit self, edit worker: Worker, second: Int, edit luck: random.Rng) {
@@ -79,11 +85,10 @@ pub fn Toy.work(edit self, edit worker: Worker, second: Int, edit luck: random.R
   @card[Int(@bench)][Int(worker.person)] += work
 }
 
-pub fn Toy.inspect_for_a_second(edit self) { @seconds_inspected += 1 }
+pub fn Toy.inspect_for_a_second(edit self) { @seconds_inspected[Int(@bench)] += 1 }
 
 pub fn Toy.carry_to(edit self, next: Bench) {
   proved require @work_left() == 0 and Int(next) == Int(@bench) + 1
 
   @bench = next
-  @seconds_inspected = 0
 }
