@@ -19,6 +19,7 @@ pub type Post {
 }
   claim if @toy is some(held) { held.bench == @bench }
   claim @worker.person == @this_morning.person
+  claim @seconds_walked < seconds_between_benches
 
 // `returned` is a faulty toy that no inspection caught, and which a customer sent back.
 pub type Fate = good | scrapped | returned
@@ -94,10 +95,18 @@ pub type Line {
       @posts[place].this_morning == (old @posts)[place].this_morning
     }
   }
+  // Nobody skips a bench.
+  claim every method { are_within_a_bench(old @posts, @posts) }
   // A finished toy stays as it was, and so does the record of a handoff.
   claim every method {
     @finished.starts_with(old @finished) and @handoffs.starts_with(old @handoffs)
   }
+
+pub spec fn are_within_a_bench(before: [Post], after: [Post]) -> Bool {
+  before.size == after.size and every place in 0..before.size {
+    -1 <= Int(after[place].bench) - Int(before[place].bench) <= 1
+  }
+}
 
 spec fn toys_numbered(posts: [Post], finished: [Finished], number: Int) -> Int {
   posts.count(post => post.toy is some(held) and held.number == number)
@@ -153,6 +162,18 @@ pub fn Line.turn(
   edit luck: random.Rng,
 ) -> Activity {
   require place < @posts.size
+
+  // A worker only goes forward with a toy, and only goes back without one.
+  claim if (old @posts)[place].toy is none {
+    Int(@posts[place].bench) <= Int((old @posts)[place].bench)
+  } else {
+    Int(@posts[place].bench) >= Int((old @posts)[place].bench)
+  }
+
+  // Nobody else moves.
+  claim every other in 0..@posts.size {
+    if other != place { @posts[other].bench == (old @posts)[other].bench }
+  }
 
   held = @posts[place].toy else return @fetch(place, second, next)
   if held.work_left() > 0 {

@@ -1,7 +1,7 @@
 // Runs the line for a whole shift, and records where the time went.
 import random
 import ./crew { Person, Worker }
-import ./line { Activity, Fate, Line }
+import ./line { Activity, Fate, Line, are_within_a_bench }
 import ./plan { Plan }
 import ./workshop { Bench, Kind }
 
@@ -55,8 +55,16 @@ pub fn run(plan: Plan, crew: [Worker], edit luck: random.Rng) -> Shift {
 
 // The front of the line moves first, so that a bench is free as soon as its toy has left.
 fn Shift.tick(edit self, sequence: [Kind], edit luck: random.Rng) {
+  // Nobody moves more than one bench in a second.
+  claim are_within_a_bench(old @line.posts, @line.posts)
+
   var activities = List.filled(@line.posts.size, Activity.waiting)
   for place in reverse 0..@line.posts.size {
+    invariant are_within_a_bench(old @line.posts, @line.posts)
+    invariant every behind in 0..place {
+      @line.posts[behind].bench == (old @line.posts)[behind].bench
+    }
+
     next = if @seconds < seconds_until_bell {
       sequence[@line.started % sequence.size]
     } else {
