@@ -1,7 +1,7 @@
 // The assembly line, a second at a time. Workers carry toys forward, and walk back for more.
 import random
 import ./crew { Person, Worker }
-import ./toy { Toy, seconds_to_inspect }
+import ./toy { Defect, Toy, seconds_to_inspect }
 import ./workshop { Bench, Kind }
 
 pub const seconds_between_benches = 10
@@ -71,6 +71,11 @@ pub type Line {
   claim every place in 0..@posts.size, step: Bench {
     @posts[place].worker.practice_at(step) - @posts[place].this_morning.practice_at(step)
       == work_on_cards(@posts, @finished, @posts[place].worker.person, step)
+  }
+  // Nobody who stayed at home is on a job card, so none of them can be blamed for a defect.
+  claim every person: Person, step: Bench {
+    @posts.any(post => post.worker.person == person)
+      or work_on_cards(@posts, @finished, person, step) == 0
   }
   // A faulty toy never gets past an inspection.
   claim every post in @posts {
@@ -142,6 +147,41 @@ spec fn was_inspected_in_full(toy: Toy, inspections: [Bench]) -> Bool {
   }
 }
 
+// Whether `after` is the same toy as `before`, once `person` has spent this second on `activity`.
+// Any new work or defect is theirs, at the step that the toy was at.
+spec fn is_a_second_on(
+  before: Toy,
+  after: Toy,
+  person: Person,
+  activity: Activity,
+  second: Int,
+) -> Bool {
+  slip = Defect { bench: before.bench, person, second }
+  after.number == before.number
+    and after.kind == before.kind
+    and (after.defects == before.defects
+      or (activity == :making and after.defects == before.defects + [slip]))
+    and after.seconds_inspected_at(before.bench)
+      == before.seconds_inspected_at(before.bench) + Int(activity == :inspecting)
+    and every anyone: Person, step: Bench {
+      if activity == :making and anyone == person and step == before.bench {
+        after.work_by(anyone, step) > before.work_by(anyone, step)
+      } else {
+        after.work_by(anyone, step) == before.work_by(anyone, step)
+      }
+    }
+}
+
+spec fn is_record_of(handoff: Handoff, giver: Post, taker: Post, second: Int) -> Bool {
+  taker.toy is some(toy)
+    and handoff.second == second
+    and handoff.toy_number == toy.number
+    and handoff.bench == giver.bench == taker.bench
+    and handoff.giver == giver.worker.person
+    and handoff.taker == taker.worker.person
+    and handoff.done == toy.done_at(toy.bench)
+}
+
 pub fn Line.new(lineup: [Worker], inspections: [Bench]) -> Line {
   require every behind in 0..lineup.size, ahead in behind + 1..lineup.size {
     lineup[behind].person != lineup[ahead].person
@@ -170,9 +210,41 @@ pub fn Line.turn(
     Int(@posts[place].bench) >= Int((old @posts)[place].bench)
   }
 
-  // Nobody else moves.
+  // A toy in hand stays in hand, or comes off the line as it was.
+  claim if (old @posts)[place].toy is some(before) {
+    if @posts[place].toy is some(after) {
+      is_a_second_on(before, after, @posts[place].worker.person, result, second)
+    } else {
+      @finished.last() is some(done) and done.toy == before
+    }
+  }
+
+  // Empty hands either start the next toy, or take the previous worker's exactly as it was. The
+  // list of handoffs gets each one that happens, and no others.
+  claim if (old @posts)[place].toy is none and @posts[place].toy is some(toy) {
+    if @started > old @started {
+      toy.number == @started
+        and toy.kind == next
+        and toy.bench == :saw
+        and @handoffs == old @handoffs
+    } else {
+      place > 0
+        and (old @posts)[place - 1].toy == toy
+        and @handoffs.size == (old @handoffs).size + 1
+        and is_record_of(@handoffs[@handoffs.size - 1], @posts[place - 1], @posts[place], second)
+    }
+  } else {
+    @started == old @started and @handoffs == old @handoffs
+  }
+
+  // Nobody else moves or learns, and their toys are left alone, apart from one that's taken over.
   claim every other in 0..@posts.size {
-    if other != place { @posts[other].bench == (old @posts)[other].bench }
+    if other != place {
+      was_taken = other == place - 1 and @handoffs.size > (old @handoffs).size
+      @posts[other].bench == (old @posts)[other].bench
+        and @posts[other].worker == (old @posts)[other].worker
+        and @posts[other].toy == if was_taken { none } else { (old @posts)[other].toy }
+    }
   }
 
   held = @posts[place].toy else return @fetch(place, second, next)
