@@ -20,6 +20,8 @@ pub type Game {
 }
 
 pub fn Game.new(seed: Int) -> Game {
+  claim terminates  // This plays the whole of Marta's season.
+
   Game { seed, season: Season(seed), martas_coins: rival.martas_coins(seed) }
 }
 
@@ -29,6 +31,9 @@ pub fn Game.opening(self) -> Text {
 
 // Returns the lines to print, or none for a blank line.
 pub fn Game.answer(edit self, line: Str) -> Text? {
+  // No line can hang the game.
+  claim terminates
+
   command = commands.parse(line) catch refusal { return refusal.message }
   @obey(try command) catch refusal { refusal.message }
 }

@@ -1,8 +1,10 @@
 // The assembly line, a second at a time. Workers carry toys forward, and walk back for more.
+part clearing
+
 import random
 import ./crew { Person, Worker }
 import ./toy { Defect, Toy, seconds_to_inspect }
-import ./workshop { Bench, Kind }
+import ./workshop { Bench, Kind, bench_count }
 
 pub const seconds_between_benches = 10
 
@@ -247,12 +249,16 @@ pub fn Line.turn(
     }
   }
 
+  // With no toy to start, a turn brings the line closer to being clear, or else it's an idle one.
+  claim if next is none { is_headway_or_idle(old @posts, @posts, place) }
+
   held = @posts[place].toy else return @fetch(place, second, next)
   if held.work_left() > 0 {
     @work(place, second, edit luck)
     :making
   } else if @awaits_inspection(held) {
     if edit @posts[place].toy is some(inspected) { inspected.inspect_for_a_second() }
+    proof one_post_changed(old @posts, @posts, place)
     :inspecting
   } else if not @fails_inspection(held) and held.bench.next() is some(bench) {
     @carry(place, bench)
@@ -275,9 +281,12 @@ fn Line.has_toy_at(self, bench: Bench) -> Bool {
 fn Line.work(edit self, place: Size, second: Int, edit luck: random.Rng) {
   proved require place < @posts.size and @posts[place].toy is some(toy) and toy.work_left() > 0
 
+  claim effort_left(@posts) < effort_left(old @posts)
+
   edit post = @posts[place]
   edit held = post.toy else panic("only a worker with a toy works")
   held.work(edit post.worker, second, edit luck)
+  proof one_post_changed(old @posts, @posts, place)
 }
 
 // Takes a toy on to the next bench, unless that has a toy on it or it would mean passing someone.
@@ -288,6 +297,8 @@ fn Line.carry(edit self, place: Size, bench: Bench) -> Activity {
     and not @awaits_inspection(sound)
     and not @fails_inspection(sound)
 
+  claim is_headway_or_idle(old @posts, @posts, place)
+
   would_overtake = @posts.get(place + 1) is some(ahead) and ahead.bench == @posts[place].bench
   if would_overtake or @has_toy_at(bench) { return :waiting }
 
@@ -295,6 +306,7 @@ fn Line.carry(edit self, place: Size, bench: Bench) -> Activity {
   edit held = post.toy else panic("only a worker with a toy carries one")
   held.carry_to(bench)
   post.bench = bench
+  proof one_post_changed(old @posts, @posts, place)
   :walking
 }
 
@@ -305,6 +317,8 @@ fn Line.finish(edit self, place: Size) {
     and held.work_left() == 0
     and not @awaits_inspection(held)
     and (held.bench == :wrap or @fails_inspection(held))
+
+  claim effort_left(@posts) < effort_left(old @posts)
 
   toy = @posts[place].toy else panic("only a worker with a toy finishes one")
   fate: Fate = if @fails_inspection(toy) {
@@ -317,11 +331,14 @@ fn Line.finish(edit self, place: Size) {
 
   @finished.push(Finished { toy, fate })
   @posts[place].toy = none
+  proof one_post_changed(old @posts, @posts, place)
 }
 
 // An empty-handed worker walks back until they meet the previous worker, or reach the saw.
 fn Line.fetch(edit self, place: Size, second: Int, next: Kind?) -> Activity {
   proved require place < @posts.size and @posts[place].toy is none
+
+  claim if next is none { is_headway_or_idle(old @posts, @posts, place) }
 
   if next is none and @posts[..place].all(post => post.toy is none) { return :tidying }
 
@@ -332,6 +349,7 @@ fn Line.fetch(edit self, place: Size, second: Int, next: Kind?) -> Activity {
   } else if bench.previous() is some(previous) {
     if has_met { return :waiting }
     @posts[place].walk_to(previous)
+    proof one_post_changed(old @posts, @posts, place)
   } else {
     if @has_toy_at(bench) { return :waiting }
     kind = next else return :tidying
@@ -348,6 +366,7 @@ fn Line.take_over(edit self, place: Size, second: Int) {
 
   // The toy changes hands exactly as it was, with all of its work and all of its defects.
   claim @posts[place].toy == (old @posts)[place - 1].toy and @posts[place - 1].toy is none
+  claim effort_left(@posts) < effort_left(old @posts)
 
   toy = @posts[place - 1].toy.take() else panic("only a worker with a toy hands one over")
   @handoffs.push(Handoff {
@@ -359,7 +378,10 @@ fn Line.take_over(edit self, place: Size, second: Int) {
     done: toy.done_at(toy.bench),
   })
 
+  spec between = @posts
   @posts[place].pick_up(toy)
+  proof one_post_changed(old @posts, between, place - 1)
+  proof one_post_changed(between, @posts, place)
 }
 
 fn Post.pick_up(edit self, take toy: Toy) {

@@ -1,7 +1,7 @@
 // Runs the line for a whole shift, and records where the time went.
 import random
 import ./crew { Person, Worker }
-import ./line { Activity, Fate, Line, are_within_a_bench }
+import ./line { Activity, Fate, Line, are_within_a_bench, effort_left, may_idle, someone_can_act }
 import ./plan { Plan }
 import ./workshop { Bench, Kind }
 
@@ -20,6 +20,9 @@ pub type Shift {
 
 // `crew` is everyone on the staff, in the order of `Person.all`.
 pub fn run(plan: Plan, crew: [Worker], edit luck: random.Rng) -> Shift {
+  // The line never jams.
+  claim terminates
+
   // No toy is left on the line overnight.
   claim result.line.finished.size == result.line.started
 
@@ -47,6 +50,8 @@ pub fn run(plan: Plan, crew: [Worker], edit luck: random.Rng) -> Shift {
   sequence = plan.sequence()
   var shift = Shift { line: Line(plan.lineup.map(person => crew[Int(person)]), plan.inspections) }
   while shift.seconds < seconds_until_bell or not shift.line.is_clear() {
+    decreases (max(seconds_until_bell - shift.seconds, 0), effort_left(shift.line.posts))
+
     shift.tick(sequence, edit luck)
   }
 
@@ -58,11 +63,25 @@ fn Shift.tick(edit self, sequence: [Kind], edit luck: random.Rng) {
   // Nobody moves more than one bench in a second.
   claim are_within_a_bench(old @line.posts, @line.posts)
 
+  // After the bell, no toy is started, and every second brings the line closer to being clear.
+  claim @seconds == old @seconds + 1
+  claim if old @seconds >= seconds_until_bell {
+    @line.started == old @line.started
+      and ((old @line).is_clear() or effort_left(@line.posts) < effort_left(old @line.posts))
+  }
+
   var activities = List.filled(@line.posts.size, Activity.waiting)
   for place in reverse 0..@line.posts.size {
     invariant are_within_a_bench(old @line.posts, @line.posts)
     invariant every behind in 0..place {
       @line.posts[behind].bench == (old @line.posts)[behind].bench
+    }
+
+    invariant if @seconds >= seconds_until_bell { @line.started == old @line.started }
+    invariant if @seconds >= seconds_until_bell {
+      effort_left(@line.posts) < effort_left(old @line.posts)
+        or (@line.posts == old @line.posts
+          and every ahead in place..@line.posts.size { may_idle(old @line.posts, ahead) })
     }
 
     next = if @seconds < seconds_until_bell {
@@ -74,6 +93,7 @@ fn Shift.tick(edit self, sequence: [Kind], edit luck: random.Rng) {
     activities[place] = @line.turn(place, @seconds, next, edit luck)
   }
 
+  proof someone_can_act(old @line.posts)
   @record(activities)
   @seconds += 1
 }
