@@ -32,6 +32,22 @@ pub type Season {
   luck: random.Rng,
 }
   claim @crew.size == person_count and every place, worker in @crew { Int(worker.person) == place }
+  // Each toy with no defects is either on the shelf or has been delivered, once. No other toy is.
+  claim every kind: Kind {
+    @shelf.count(kind) + @days.sum(day => sent_of(day.deliveries, kind))
+      == @days.sum(day => sound_toys(day.shift, kind))
+  }
+  // Each order goes out once, on its own day.
+  claim every index, day in @days {
+    day.number == index + 1
+      and are_for(day.deliveries, @orders.filter(order => order.due == day.number))
+  }
+  // A day that has been worked stays as it was, and so do the orders.
+  claim every method {
+    @orders == old @orders
+      and @days.size >= old @days.size
+      and every index, day in old @days { identical(@days[index], day) }
+  }
 
 pub fn Season.new(seed: Int) -> Season {
   var luck = random.new(seed)
@@ -74,6 +90,11 @@ pub fn Season.work_a_day(edit self, plan: Plan) {
       }
   }
 
+  // An order only goes out short if it has taken the last such toy on the shelf.
+  claim every delivery in @days[@days.size - 1].deliveries {
+    delivery.sent == delivery.order.count or @shelf.count(delivery.order.kind) == 0
+  }
+
   number = @today()
   worked = shift.run(plan, @crew, edit @luck)
   prove every person: Person {
@@ -103,9 +124,12 @@ fn keep_skills(edit crew: List<Worker>, line: Line) {
 fn ship(edit shelf: Shelf, worked: Shift, due: [Order]) -> List<Delivery> {
   // Only toys with no defects are shelved, and each of them is sold at most once.
   claim every kind: Kind {
-    shelf.count(kind) + sent_of(result, kind)
-      == (old shelf).count(kind)
-        + worked.line.finished.count(done => done.toy.kind == kind and done.toy.defects.is_empty())
+    shelf.count(kind) + sent_of(result, kind) == (old shelf).count(kind) + sound_toys(worked, kind)
+  }
+
+  claim are_for(result, due)
+  claim every delivery in result {
+    delivery.sent == delivery.order.count or shelf.count(delivery.order.kind) == 0
   }
 
   for kind in Kind.all { shelf.add(kind, worked.count(kind, :good)) }
@@ -113,6 +137,17 @@ fn ship(edit shelf: Shelf, worked: Shift, due: [Order]) -> List<Delivery> {
   var deliveries = List<Delivery>()
   for order in due { deliveries.push(shelf.deliver(order)) }
   deliveries
+}
+
+spec fn sound_toys(shift: Shift, kind: Kind) -> Int {
+  shift.line.finished.count(done => done.toy.kind == kind and done.toy.defects.is_empty())
+}
+
+// Whether there's one delivery for each order, of no more than it asked for.
+spec fn are_for(deliveries: [Delivery], orders: [Order]) -> Bool {
+  deliveries.size == orders.size and every nth, delivery in deliveries {
+    delivery.order == orders[nth] and delivery.sent <= delivery.order.count
+  }
 }
 
 spec fn sent_of(deliveries: [Delivery], kind: Kind) -> Int {
