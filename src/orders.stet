@@ -38,6 +38,8 @@ pub fn Delivery.payment(self) -> Int {
 
 // Returns two orders for each day, of different kinds, in the order that they're due.
 pub fn draw_orders(edit luck: random.Rng) -> List<Order> {
+  claim every order in result { order.count > 0 }
+
   var orders = List<Order>()
   for index, minutes in demand {
     first_minutes = minutes * luck.between(35, 65) / 100

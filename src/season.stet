@@ -1,7 +1,9 @@
 // A whole game: the crew, the orders and the cash box, from one day to the next.
+part ledger
+
 import random
 import ./crew { Person, Worker, hire, person_count }
-import ./line { Line }
+import ./line { Finished, Line }
 import ./orders { Delivery, Order, Shelf, day_count, days_of_notice, draw_orders }
 import ./plan { Plan }
 import ./shift { Shift }
@@ -9,7 +11,12 @@ import ./workshop { Bench, Kind }
 
 pub data Day { number: Int, shift: Shift, deliveries: List<Delivery> }
 
-pub fn Day.takings(self) -> Int { @deliveries.sum(delivery => delivery.payment()) }
+pub fn Day.takings(self) -> Int {
+  claim result
+    == @deliveries.sum(delivery => delivery.sent * delivery.order.kind.price) + bonuses(self)
+
+  @deliveries.sum(delivery => delivery.payment())
+}
 
 pub fn Day.wages(self) -> Int { @shift.line.posts.sum(post => post.worker.person.wage) }
 
@@ -19,7 +26,13 @@ pub fn Day.apologies(self) -> Int {
   Kind.all.sum(kind => @shift.count(kind, :returned) * apology_for(kind))
 }
 
-pub fn Day.profit(self) -> Int { @takings() - @wages() - @wood() - @apologies() }
+pub fn Day.profit(self) -> Int {
+  claim result == exact_profit(self)
+
+  proof sales_by_kind(@deliveries)
+  proof worth_by_kind(@shift.line.finished)
+  @takings() - @wages() - @wood() - @apologies()
+}
 
 // What it costs to make amends for a faulty toy that left the workshop.
 pub fn apology_for(kind: Kind) -> Int { kind.price }
@@ -37,6 +50,8 @@ pub type Season {
     @shelf.count(kind) + @days.sum(day => sent_of(day.deliveries, kind))
       == @days.sum(day => sound_toys(day.shift, kind))
   }
+  // No order is empty, so no bonus is paid without a toy being sent.
+  claim every order in @orders { order.count > 0 }
   // Each order goes out once, on its own day.
   claim every index, day in @days {
     day.number == index + 1
@@ -60,7 +75,26 @@ pub fn Season.today(self) -> Int { @days.size + 1 }
 
 pub fn Season.is_over(self) -> Bool { @days.size >= day_count }
 
-pub fn Season.coins(self) -> Int { @days.sum(day => day.profit()) }
+pub fn Season.coins(self) -> Int {
+  // The cash box holds what the toys were worth, apart from those that are unsold, plus the bonuses
+  // and less the wages.
+  claim result
+    == @days.sum(day => worth_of_toys(day) + bonuses(day) - wage_bill(day))
+      - at_list_price(kind => @shelf.count(kind))
+
+  // It never holds more than the toys with no defects and the filled orders could have earned.
+  claim result
+    <= @days.sum(day => at_list_price(kind => sound_toys(day.shift, kind)) + bonuses(day))
+
+  proof profits_add_up(@days)
+  prove every day in @days {
+    worth_of_toys(day) - wage_bill(day) <= at_list_price(kind => sound_toys(day.shift, kind))
+  } by {
+    worth_by_kind(day.shift.line.finished)
+  }
+
+  @days.sum(day => day.profit())
+}
 
 // The orders that have come in and aren't past, soonest first.
 pub fn Season.open_orders(self) -> List<Order> {
@@ -137,19 +171,4 @@ fn ship(edit shelf: Shelf, worked: Shift, due: [Order]) -> List<Delivery> {
   var deliveries = List<Delivery>()
   for order in due { deliveries.push(shelf.deliver(order)) }
   deliveries
-}
-
-spec fn sound_toys(shift: Shift, kind: Kind) -> Int {
-  shift.line.finished.count(done => done.toy.kind == kind and done.toy.defects.is_empty())
-}
-
-// Whether there's one delivery for each order, of no more than it asked for.
-spec fn are_for(deliveries: [Delivery], orders: [Order]) -> Bool {
-  deliveries.size == orders.size and every nth, delivery in deliveries {
-    delivery.order == orders[nth] and delivery.sent <= delivery.order.count
-  }
-}
-
-spec fn sent_of(deliveries: [Delivery], kind: Kind) -> Int {
-  deliveries.sum(delivery => if delivery.order.kind == kind { delivery.sent } else { 0 })
 }
