@@ -1,4 +1,5 @@
 import ./crew { hire }
+import ./model
 import ./plan { Mix }
 
 expect clock(0) == "08:00" and clock(3959) == "09:05" and clock(seconds_until_bell) == "16:00"
@@ -57,4 +58,40 @@ test "any plan's shift ends, with every toy and every second accounted for" (
     expect lineup[giver + 1] == handoff.taker
     expect lineup[..giver + 1].sum(person => toy.work_by(person, handoff.bench)) == handoff.done
   }
+}
+
+fn expect_model_agrees(seed: Int, plan: Plan) {
+  var luck = random.new(seed), crew = hire(edit luck), same_luck = copy luck
+  shift = run(plan, crew, edit luck)
+  diary = model.work_a_shift(plan, edit crew, edit same_luck)
+
+  expect shift.seconds == diary.seconds and shift.line.finished.size == diary.toys.size
+  expect shift.line.posts.map(post => post.worker) == diary.hands.map(hand => hand.worker)
+  for done in shift.line.finished {
+    piece = diary.toys[done.toy.number - 1]
+    expect done.toy.kind == piece.kind and done.fate.name == piece.outcome
+    expect done.toy.defects.map(defect => (defect.second, defect.person, defect.bench))
+      == piece.slips().map(slip => (slip.second, slip.person, slip.bench))
+    for person in Person.all {
+      for bench in Bench.all {
+        expect done.toy.work_by(person, bench) == (piece.work.get((person, bench)) else 0)
+      }
+    }
+  }
+
+  for (person, bench, activity), seconds in shift.seconds_spent {
+    expect diary.spent.get((person, bench, activity.name)) == seconds
+  }
+}
+
+test "any shift goes just as it does in a plain model" (seed: u32, choices: model.Choices) {
+  set_time_limit(120s)
+  expect_model_agrees(seed, choices.plan())
+}
+
+test "so does a full line, in order of speed or against it, with no inspections or all of them" {
+  rising: List<Person> = [:dev, :ada, :effie, :cleo, :bo]
+  lineup = each(rising, rising.reversed())
+  inspections = if each(false, true) { Bench.all.list() } else { [] }
+  expect_model_agrees(1, Plan { lineup, mix: [3, 1, 1, 2], inspections })
 }
