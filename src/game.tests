@@ -1,5 +1,10 @@
+import random
+import ./crew { hire }
+import ./expected { squeezed }
+import ./model { Choices, Diary }
+import ./orders { draw_orders }
 import ./plan { Lineup, Mix }
-import ./workshop { Bench }
+import ./workshop { Bench, Kind }
 
 type Move =
   | show(Screen)
@@ -47,4 +52,54 @@ test "the last shift can still be studied after the season, but the plan is clos
   for line in ["lineup bo", "mix top", "inspect saw", "orders", "run"] {
     expect game.answer(line) == "The workshop has closed for the holiday. Look around, or quit."
   }
+}
+
+fn Game.say(edit self, line: Str) -> Text { @answer(line) else panic("the line isn't blank") }
+
+fn Game.type_in(edit self, plan: Plan) {
+  _ = @say("lineup " + plan.lineup.map(person => person.name).join(" "))
+  _ = @say("mix " + Kind.all.map(kind => "{plan.mix[Int(kind)]} {kind.name}").join(" "))
+  benches = plan.inspections.map(bench => bench.name).join(" ")
+  _ = @say("inspect " + if benches.is_empty() { "none" } else { benches })
+}
+
+// Types in and runs each plan, and compares what the game then prints with what the model saw.
+fn expect_the_truth(seed: Int, plans: [Plan]) {
+  var game = Game { seed, season: Season(seed), martas_coins: 3000 }
+  var luck = random.new(seed), crew = hire(edit luck)
+  _ = draw_orders(edit luck)
+  for plan in plans {
+    game.type_in(plan)
+    printed = game.say("run")
+    diary = model.work_a_shift(plan, edit crew, edit luck)
+
+    report = game.say("report")
+    expect printed.starts_with(report)
+    expect squeezed(report.split_text("\n\n").list()[4]) == expected.defect_table(diary)
+    expect squeezed(game.say("defects")) == expected.defects(diary)
+    for number in 0..=diary.toys.size + 1 {
+      expect squeezed(game.say("card {number}")) == expected.card(diary, number)
+    }
+  }
+}
+
+test "what's printed about a shift is what happened, whatever the plans and the seed" (
+  seed: Int,
+  first: Choices,
+  second: Choices,
+) {
+  set_time_limit(120s)
+  expect_the_truth(seed, [first.plan(), second.plan()])
+}
+
+test "the same goes for a whole season, with a new lineup and new inspections each day" {
+  expect_the_truth(each(2, 3), [
+    Plan { lineup: [:dev, :ada, :effie, :cleo, :bo], mix: [1, 1, 1, 1], inspections: [] },
+    Plan { lineup: [:bo, :cleo, :effie, :ada, :dev], mix: [5, 0, 0, 1], inspections: [:saw] },
+    Plan { lineup: [:effie, :bo], mix: [1, 0, 0, 0], inspections: [:drill, :glue] },
+    Plan { lineup: [:ada], mix: [0, 0, 0, 1], inspections: [:wrap] },
+    Plan { lineup: [:ada, :effie, :cleo, :bo], mix: [0, 3, 2, 0], inspections: Bench.all.list() },
+    Plan { lineup: [:cleo, :dev, :bo], mix: [999, 1, 999, 1], inspections: [:carve, :oil] },
+    Plan { lineup: [:dev, :effie, :cleo, :bo], mix: [1, 2, 3, 4], inspections: [:sand] },
+  ])
 }
