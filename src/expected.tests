@@ -1,7 +1,8 @@
 // What the game should print about a shift, worked out from the model's diary. Spacing is left to
 // the tests that hold whole screens.
-import ./model { Diary, Event, Hand, Piece }
-import ./workshop { Bench }
+import ./model { Diary, Event, Glimpse, Hand, Piece }
+import ./orders { Order }
+import ./workshop { Bench, Kind }
 
 const benches = "saw carve drill sand glue paint oil wrap"
 
@@ -75,7 +76,81 @@ fn told(event: Event, toy: Piece) -> Text {
   "{event.person.title} took over from {giver.title} at {event.bench.name}, {progress}"
 }
 
-pub fn defect_table(diary: Diary) -> List<Text> {
+// All of the report that comes before the coins.
+pub fn shift_report(diary: Diary, day: Int) -> List<Text> {
+  last_off = diary.toys.filter_map(toy => toy.came_off?.0).max() else panic("a toy was made")
+  ["--- Report on day {day}: the last toy came off at {time_of(last_off + 1)} ---"]
+    + handoff_table(diary)
+    + time_table(diary)
+    + learning_table(diary)
+    + defect_table(diary)
+    + toy_table(diary)
+}
+
+fn handoff_table(diary: Diary) -> List<Text> {
+  if diary.hands is [only] { return ["No handoffs: {only.title()} worked alone."] }
+
+  takeovers = diary.toys.flat_map(toy => toy.events.filter(event => event.what is not :slip))
+  var lines: List<Text> = ["Handoffs, by where they happened", "{benches} total"]
+  for place in 1..diary.hands.size {
+    taker = diary.hands[place]
+    total = takeovers.count(event => event.person == taker.worker.person)
+    lines.push(
+      "{diary.hands[place - 1].title()} > {taker.title()} {tally(takeovers, taker)} {total}"
+    )
+  }
+
+  lines
+}
+
+fn time_table(diary: Diary) -> List<Text> {
+  activities: List<Text> = ["making", "inspecting", "walking", "waiting", "tidying"]
+  var lines: List<Text> = ["Minutes spent", "{activities.join(" ")} waited most at"]
+  for hand in diary.hands {
+    minutes = activities.map(doing => (seconds_by_bench(diary, hand, doing).sum() + 30) / 60)
+    waits = seconds_by_bench(diary, hand, "waiting")
+    worst = waits.find_max_by(seconds => seconds) else panic("there are benches")
+    place = if waits.sum() < 30 { "." } else { Bench.all[worst].name }
+    lines.push("{hand.title()} {minutes.map(each => cell(each)).join(" ")} {place}")
+  }
+
+  lines
+}
+
+fn seconds_by_bench(diary: Diary, hand: Hand, doing: Text) -> List<Int> {
+  Bench.all.map(bench => diary.spent.get((hand.worker.person, bench, doing)) else 0)
+}
+
+fn learning_table(diary: Diary) -> List<Text> {
+  var lines: List<Text> = [
+    "Who learned what (pace this morning + gain, at the steps that they worked on)",
+    benches,
+  ]
+  for hand in diary.hands {
+    gains = by_bench(bench => {
+      if not diary.spent.has((hand.worker.person, bench, "making")) { return "." }
+      "{hand.this_morning.pace(bench)}+{hand.worker.pace(bench) - hand.this_morning.pace(bench)}"
+    })
+
+    lines.push("{hand.title()} {gains}")
+  }
+
+  lines
+}
+
+fn toy_table(diary: Diary) -> List<Text> {
+  var lines: List<Text> = ["Toys", "good scrapped returned"]
+  for kind in Kind.all {
+    made = diary.toys.filter(toy => toy.kind == kind)
+    counts =
+      ["good", "scrapped", "returned"].map(fate => cell(made.count(toy => toy.outcome == fate)))
+    if not made.is_empty() { lines.push("{kind.name}s {counts.join(" ")}") }
+  }
+
+  lines
+}
+
+fn defect_table(diary: Diary) -> List<Text> {
   slips = diary.toys.flat_map(toy => toy.slips())
   if slips.is_empty() { return ["No defects at all!"] }
 
@@ -91,4 +166,64 @@ fn tally(events: [Event], hand: Hand) -> Text {
       events.count(event => event.person == hand.worker.person and event.bench == bench)
     )
   )
+}
+
+// The shelf and the cash box, kept a toy at a time.
+pub data Books { shelf: List<Kind> = [], coins: Int = 0 }
+
+// Enters a day in the books, and returns the report's table of coins.
+pub fn Books.settle(edit self, diary: Diary, due: [Order]) -> List<Text> {
+  @shelf += diary.toys.filter(toy => toy.outcome == "good").map(toy => toy.kind)
+  var entries = List<(Text, Int)>()
+  for order in due {
+    var sent = 0
+    while sent < order.count and @shelf.find(order.kind) is some(at) {
+      _ = @shelf.remove(at)
+      sent += 1
+    }
+
+    toys = "{order.count} {order.kind.name}s"
+    entries.push(
+      if sent == order.count {
+        ("{order.customer}: all {toys}, with the bonus", sent * order.kind.price + order.bonus)
+      } else {
+        ("{order.customer}: {sent} of {toys}", sent * order.kind.price)
+      }
+    )
+  }
+
+  entries.push(("Wages", -diary.hands.sum(hand => hand.worker.person.wage)))
+  entries.push(("Wood", -diary.toys.sum(toy => toy.kind.wood)))
+  refunds = diary.toys.filter(toy => toy.outcome == "returned").sum(toy => toy.kind.price)
+  if refunds > 0 { entries.push(("Apologies for returned toys", -refunds)) }
+
+  profit = entries.sum(entry => entry.1)
+  @coins += profit
+  ["Coins"] + entries.map(((what, coins)) => "{what} {coins}") + ["The day's profit {profit}"]
+}
+
+// The replay from `minute` on, without its key.
+pub fn replay(diary: Diary, minute: Int) -> List<Text> {
+  var lines: List<Text> = [benches]
+  for offset, glimpses in diary.minutes[minute..].first_items(30) {
+    row = by_bench(bench => {
+      here = glimpses.filter(glimpse => glimpse.bench == bench)
+      if here.is_empty() { "." } else { here.map(glimpse => marker(glimpse)).join(" ") }
+    })
+
+    lines.push("{time_of(60 * (minute + offset))} {row}")
+  }
+
+  lines
+}
+
+fn marker(glimpse: Glimpse) -> Text {
+  mark = match glimpse.doing {
+    "waiting" => "!"
+    "inspecting" => "?"
+    else => ""
+  }
+
+  number = glimpse.holds else return "{glimpse.person.name[..1]}{mark}"
+  "{glimpse.person.title[..1]}{number}{mark}"
 }

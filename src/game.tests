@@ -67,18 +67,29 @@ fn Game.type_in(edit self, plan: Plan) {
 fn expect_the_truth(seed: Int, plans: [Plan]) {
   var game = Game { seed, season: Season(seed), martas_coins: 3000 }
   var luck = random.new(seed), crew = hire(edit luck)
-  _ = draw_orders(edit luck)
-  for plan in plans {
+  orders = draw_orders(edit luck)
+  var books = expected.Books {}
+  for index, plan in plans {
+    day = index + 1
     game.type_in(plan)
     printed = game.say("run")
     diary = model.work_a_shift(plan, edit crew, edit luck)
 
     report = game.say("report")
     expect printed.starts_with(report)
-    expect squeezed(report.split_text("\n\n").list()[4]) == expected.defect_table(diary)
+    expect squeezed(report.cut_text("Marta says").0)
+      == expected.shift_report(diary, day)
+        + books.settle(diary, orders.filter(order => order.due == day))
+    expect printed.contains(": {books.coins} coins")
+
     expect squeezed(game.say("defects")) == expected.defects(diary)
     for number in 0..=diary.toys.size + 1 {
       expect squeezed(game.say("card {number}")) == expected.card(diary, number)
+    }
+
+    for minute in 0..diary.minutes.size by 30 {
+      expect squeezed(game.say("watch {8 + minute / 60}:{minute % 60}"))[1..]
+        == expected.replay(diary, minute)
     }
   }
 }
