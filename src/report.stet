@@ -9,7 +9,7 @@ import ./workshop { Bench, Kind }
 
 pub fn show_day(day: Day) -> Text {
   paragraphs([
-    "--- Report on day {day.number}: the last toy came off at {clock(day.shift.seconds)} ---",
+    "--- Report on day {day.number}: the last toy came off at {clock(day.shift.last_toy_off)} ---",
     handoffs(day.shift),
     time_spent(day.shift),
     learning(day.shift),

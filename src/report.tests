@@ -16,6 +16,12 @@ test "a worker alone has no handoffs, never waits, and learns only the steps tha
     == [:drill, :glue]
 }
 
+test "the last toy comes off before the bell if a lone worker is then walking back" {
+  day = first_day(Plan { lineup: [:bo], mix: [2, 1, 0, 2], inspections: [:carve, :drill, :sand] })
+  expect clock(day.shift.seconds) == "16:00"
+  expect show_day(day).starts_with("--- Report on day 1: the last toy came off at 15:59 ---")
+}
+
 test "a whole report" {
   lineup: List<Person> = [:dev, :ada, :effie, :cleo, :bo]
   expect show_day(first_day(Plan { lineup, mix: [24, 0, 19, 0], inspections: [:sand] })) == """

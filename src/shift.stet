@@ -14,6 +14,8 @@ pub data Sighting { person: Person, bench: Bench, toy_number: Int?, activity: Ac
 pub type Shift {
   pub readonly line: Line,
   pub readonly seconds: Size = 0,
+  // This is before the bell if the line was empty when it rang.
+  pub readonly last_toy_off: Size = 0,
   pub readonly snapshots: List<List<Sighting>> = [],  // one a minute, each in the lineup's order
   seconds_spent: Map<(Person, Bench, Activity), Int> = Map(),
 }
@@ -70,6 +72,7 @@ fn Shift.tick(edit self, sequence: [Kind], edit luck: random.Rng) {
       and ((old @line).is_clear() or effort_left(@line.posts) < effort_left(old @line.posts))
   }
 
+  finished_before = @line.finished.size
   var activities = List.filled(@line.posts.size, Activity.waiting)
   for place in reverse 0..@line.posts.size {
     invariant are_within_a_bench(old @line.posts, @line.posts)
@@ -96,6 +99,7 @@ fn Shift.tick(edit self, sequence: [Kind], edit luck: random.Rng) {
   proof someone_can_act(old @line.posts)
   @record(activities)
   @seconds += 1
+  if @line.finished.size > finished_before { @last_toy_off = @seconds }
 }
 
 fn Shift.record(edit self, activities: [Activity]) {
