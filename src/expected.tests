@@ -227,3 +227,24 @@ fn marker(glimpse: Glimpse) -> Text {
   number = glimpse.holds else return "{glimpse.person.name[..1]}{mark}"
   "{glimpse.person.title[..1]}{number}{mark}"
 }
+
+// Whether a remark of Marta's has its facts right. Which advice she gives is up to her.
+pub fn is_true_remark(diary: Diary, remark: Str) -> Bool {
+  waits = diary.hands.map(hand => seconds_by_bench(diary, hand, "waiting").sum())
+  for place, hand in diary.hands {
+    if remark.starts_with("{hand.title()} waited {(waits[place] + 30) / 60} minutes.") {
+      is_blamed_fairly = diary.hands[place + 1..].any(
+        ahead => ahead.worker.person.speed < hand.worker.person.speed
+          and remark.ends_with("like {ahead.title()}'s.")
+      )
+      return waits[place] == waits.max() and (is_blamed_fairly or not remark.contains("slow ones"))
+    }
+  }
+
+  returned = diary.toys.filter(toy => toy.outcome == "returned")
+  Bench.all.any(bench => {
+    caught = returned.count(toy => toy.slips().any(slip => Int(slip.bench) <= Int(bench)))
+    remark
+      == "{returned.size} toys came back. Inspecting after {bench.name} would have caught {caught} of them."
+  })
+}

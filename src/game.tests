@@ -77,9 +77,11 @@ fn expect_the_truth(seed: Int, plans: [Plan]) {
 
     report = game.say("report")
     expect printed.starts_with(report)
-    expect squeezed(report.cut_text("Marta says").0)
+    (tables, remarks) = report.cut_text("Marta says")
+    expect squeezed(tables)
       == expected.shift_report(diary, day)
         + books.settle(diary, orders.filter(order => order.due == day))
+    expect squeezed(remarks else "").all(remark => expected.is_true_remark(diary, remark))
     expect printed.contains(": {books.coins} coins")
 
     expect squeezed(game.say("defects")) == expected.defects(diary)
