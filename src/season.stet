@@ -124,6 +124,12 @@ pub fn Season.work_a_day(edit self, plan: Plan) {
       }
   }
 
+  // The day is worked with the player's lineup and inspections.
+  claim @days.last() is some(day)
+    and day.shift.line.inspections == plan.inspections
+    and day.shift.line.posts.size == plan.lineup.size
+    and every place, person in plan.lineup { day.shift.line.posts[place].worker.person == person }
+
   // An order only goes out short if it has taken the last such toy on the shelf.
   claim every delivery in @days[@days.size - 1].deliveries {
     delivery.sent == delivery.order.count or @shelf.count(delivery.order.kind) == 0

@@ -1,7 +1,7 @@
 // One toy, and the job card that travels with it.
 import random
 import ./crew { Person, Worker, person_count }
-import ./workshop { Bench, Kind, Work, bench_count }
+import ./workshop { Bench, Kind, Work, bench_count, work_per_minute }
 
 pub const seconds_to_inspect = 90
 
@@ -44,7 +44,12 @@ pub fn Toy.work_by(self, person: Person, bench: Bench) -> Work { @card[Int(bench
 pub fn Toy.done_at(self, bench: Bench) -> Int { @card[Int(bench)].sum() }
 
 // The work that's left at the bench that it's on.
-pub fn Toy.work_left(self) -> Int { @kind.work_at(@bench) - @done_at(@bench) }
+pub fn Toy.work_left(self) -> Int {
+  // The line's claims go by this, so it's tied to the card and to the table of kinds.
+  claim result + @card[Int(@bench)].sum() == Int(@kind.minutes[Int(@bench)]) * work_per_minute
+
+  @kind.work_at(@bench) - @done_at(@bench)
+}
 
 pub fn Toy.is_faulty(self) -> Bool { not @defects.is_empty() }
 
