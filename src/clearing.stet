@@ -41,12 +41,13 @@ pub spec fn is_headway_or_idle(before: [Post], after: [Post], place: Int) -> Boo
   effort_left(after) < effort_left(before) or (after == before and may_idle(before, place))
 }
 
-// Whoever has the foremost toy can only be blocked by someone who is free to take it over.
+// While a toy is on the line, someone has no reason to stand still.
 pub proof fn someone_can_act(posts: [Post]) {
   claim posts.all(post => post.toy is none)
     or any place in 0..posts.size { not may_idle(posts, place) }
 
   if posts.find_last_where(post => post.toy is not none) is some(foremost) {
+    // Whoever has the foremost toy can only be blocked by someone who is free to take it over.
     prove not may_idle(posts, foremost)
       or (foremost + 1 < posts.size and not may_idle(posts, foremost + 1))
   }

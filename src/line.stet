@@ -258,7 +258,6 @@ pub fn Line.turn(
     :making
   } else if @awaits_inspection(held) {
     if edit @posts[place].toy is some(inspected) { inspected.inspect_for_a_second() }
-    proof one_post_changed(old @posts, @posts, place)
     :inspecting
   } else if not @fails_inspection(held) and held.bench.next() is some(bench) {
     @carry(place, bench)

@@ -137,10 +137,13 @@ pub fn Season.work_a_day(edit self, plan: Plan) {
 
   number = @today()
   worked = shift.run(plan, @crew, edit @luck)
+
+  // Those on the line are the plan's lineup.
   prove every person: Person {
     plan.lineup.has(person) == worked.line.posts.any(post => post.worker.person == person)
   }
 
+  // Each of them began the shift with yesterday's skill.
   prove every post in worked.line.posts { post.this_morning == @crew[Int(post.worker.person)] }
   keep_skills(edit @crew, worked.line)
   deliveries = ship(edit @shelf, worked, @orders.filter(order => order.due == number))

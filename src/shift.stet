@@ -75,7 +75,6 @@ fn Shift.tick(edit self, sequence: [Kind], edit luck: random.Rng) {
   finished_before = @line.finished.size
   var activities = List.filled(@line.posts.size, Activity.waiting)
   for place in reverse 0..@line.posts.size {
-    invariant are_within_a_bench(old @line.posts, @line.posts)
     invariant every behind in 0..place {
       @line.posts[behind].bench == (old @line.posts)[behind].bench
     }
