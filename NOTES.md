@@ -6,12 +6,14 @@
 - It gives no goal or ending. Here the game is a short season of orders, scored in coins.
 
 ## Rules that must always hold
-1. Workers never overtake one another.
+1. Workers never overtake one another, and move one bench at a time.
 2. A bench holds one toy at a time.
 3. A handoff preserves exactly the work already done: nothing is redone, and nothing is skipped.
 4. Skill grows only from steps performed, and never shrinks.
 5. Each defect is traced to the step that caused it, and to the worker whose hands were on the toy.
 6. No toy vanishes or is counted twice, and a faulty toy never gets past an inspection or earns money.
+7. A toy has its whole inspection before it's carried on or scrapped.
+8. Every shift ends.
 
 ## Other rules that a player would notice
 - A shift starts at 08:00 with everyone at the saw, and the bell is at 16:00. Clearing the line after it costs no extra wages.

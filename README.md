@@ -35,17 +35,27 @@ Without `--seed`, you get a new season. Type one command to a line:
 
 For any lineup, mix, inspections and luck:
 
-- Workers keep their order along the line, and no bench ever has two toys.
-- A handoff passes a toy on unchanged. No step's work is skipped or done twice.
+- Workers keep their order along the line, and no bench ever has two toys. A worker moves at most one bench in a second, forward only with a toy and back only without one.
+- A handoff passes a toy unchanged to the next worker, at the same bench, and is recorded as it happened. No step's work is skipped or done twice.
 - The practice that a worker gains at a step is exactly their work at that step on the day's toys, and a day off adds none. Pace and care at a step depend on no other practice, and never get worse with more.
-- A defect is recorded with the step being worked and the worker doing it, and nothing done to the toy afterward changes that record.
-- A toy with a defect is never carried past an inspection. Only toys with no defects are shelved, and each is delivered at most once.
-- When a shift ends, as many toys have come off the line as were started.
+- A defect is recorded with the step being worked and the worker doing it, and nothing done to the toy afterward changes that record. That every slip is recorded is only tested.
+- A toy has its whole inspection, after the work at that bench, before it's carried on or comes off. A toy with a defect is never carried past an inspection, and no other toy is scrapped.
+- The toys that come off in a shift are the ones that were started, each once. A finished toy stays as it was, and so does a day that has been worked.
+- Every toy with no defects is either on the shelf or has been delivered, once, and no other toy is. An order goes out once, on its day, and is short only if the shelf has run out of its kind.
+- The coins are the price of the toys delivered and the bonuses for whole orders, less wages, wood and the price of each returned toy. A faulty toy earns nothing.
+- The line never jams: every shift ends, and the game finishes answering any line that's typed. How soon is only tested.
+- A command that's refused changes nothing, and only `run` changes the crew, the shelf or the coins.
+
+The proofs are about the game's own records, and stop short of the text that's read and printed. They take the tables of toys and workers as given. Indexes and arithmetic that the compiler couldn't prove safe are checked at run time, and it isn't proved that those checks never stop the game.
 
 ## What's only tested
 
-That every shift does end, who walks back to whom, how long things take, how often slips happen, the mix's proportions, the coins, the commands and all that's printed. Indexes and arithmetic that the compiler couldn't prove safe are checked at run time.
+Generated games are typed in and compared with a plain model of the workshop, in src/model.tests. That covers who walks back to whom and when, how long things take, which kind each toy is, and all that `report`, `defects`, `card` and `watch` print, including who's blamed for each defect. Of Marta's remarks, it checks the facts.
+
+The model shares the game's hiring, orders, pace, slip rates and the mix's proportions, which have tests of their own. So do the commands and Marta's score. The other screens are only spot-checked.
 
 ## The code
 
 In src/, `line` has the rules of the line, over `toy`, `crew` and `workshop`. `shift` runs it for a day from a `plan`, and `season` adds the `orders` and the coins. `game` answers `commands` with `screens`, `report`, `tracing` and `replay`. Marta is `rival` and `advice`. Only `main` reads or prints.
+
+`clearing` has the proof that the line can't jam, and `ledger` has the proofs about the shelf and the coins. For the tests, `expected` works out from the `model` what the game should print.
