@@ -1,8 +1,8 @@
 import ./plan { Plan }
 import ./season { Season }
 
-fn first_remarks(plan: Plan) -> List<Text> {
-  var season = Season(1)
+fn first_remarks(plan: Plan, seed: Int = 1) -> List<Text> {
+  var season = Season(seed)
   season.work_a_day(plan)
   remarks(season.days[0].shift)
 }
@@ -13,6 +13,13 @@ test "Marta points out a quick worker who is stuck behind a slow one" {
     "Cleo waited 265 minutes. Quick hands are wasted behind slow ones like Dev's.",
     "10 toys came back. Inspecting after sand would have caught 7 of them.",
   ]
+}
+
+test "she doesn't call Dev slow when practice has made him the quicker one" {
+  // Dev only saws and carves, at a pace of 60 or more. Ada's pace at both is 42.
+  plan = Plan { lineup: [:ada, :dev, :bo, :cleo, :effie], mix: [1, 0, 0, 0], inspections: [] }
+  expect first_remarks(plan, seed: 6)[0].starts_with("Ada waited")
+  expect not first_remarks(plan, seed: 6)[0].contains("slow ones")
 }
 
 test "she has nothing to say when nobody waits and nothing comes back" {
