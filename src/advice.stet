@@ -1,4 +1,6 @@
 // Marta's remarks on a shift, which point the player at what cost the most.
+import ./crew { Worker }
+import ./line { Post }
 import ./shift { Shift, to_minutes }
 import ./workshop { Bench }
 
@@ -11,19 +13,31 @@ pub fn remarks(shift: Shift) -> List<Text> {
 }
 
 fn on_waiting(shift: Shift) -> Text? {
-  people = shift.line.posts.map(post => post.worker.person)
-  place = try people.find_max_by(person => shift.seconds_on(person, :waiting))
-  waiter = people[place]
-  seconds = shift.seconds_on(waiter, :waiting)
+  posts = shift.line.posts
+  place = try posts.find_max_by(post => shift.seconds_on(post.worker.person, :waiting))
+  waiter = posts[place].worker
+  seconds = shift.seconds_on(waiter.person, :waiting)
   if seconds < notable_wait { return none }
 
-  waited = "{waiter.title} waited {to_minutes(seconds)} minutes"
-  if people[place + 1..].min_by(person => person.speed) is some(slow)
-      and slow.speed < waiter.speed {
-    "{waited}. Quick hands are wasted behind slow ones like {slow.title}'s."
+  waited = "{waiter.person.title} waited {to_minutes(seconds)} minutes"
+  if slow_hands(posts[place + 1..], waiter) is some(slow) {
+    "{waited}. Quick hands are wasted behind slow ones like {slow.worker.person.title}'s."
   } else {
     "{waited}. Fewer workers, or toys of a like size, would jam less."
   }
+}
+
+// Returns whoever held up `waiter` by being slower, if any of those ahead did.
+fn slow_hands(ahead: [Post], waiter: Worker) -> Post? {
+  // Nobody is called slow unless they were the slower one at a step that they worked on today.
+  claim if result is some(slow) {
+    any step: Bench {
+      slow.work_today(step) > 0 and slow.worker.pace(step) < waiter.pace(step)
+    }
+  }
+
+  slowest = try ahead.min_by(post => post.worker.person.speed)
+  if slowest.worker.person.speed < waiter.person.speed { slowest } else { none }
 }
 
 fn on_returns(shift: Shift) -> Text? {

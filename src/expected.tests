@@ -234,8 +234,7 @@ pub fn is_true_remark(diary: Diary, remark: Str) -> Bool {
   for place, hand in diary.hands {
     if remark.starts_with("{hand.title()} waited {(waits[place] + 30) / 60} minutes.") {
       is_blamed_fairly = diary.hands[place + 1..].any(
-        ahead => ahead.worker.person.speed < hand.worker.person.speed
-          and remark.ends_with("like {ahead.title()}'s.")
+        ahead => is_slower(diary, ahead, hand) and remark.ends_with("like {ahead.title()}'s.")
       )
       return waits[place] == waits.max() and (is_blamed_fairly or not remark.contains("slow ones"))
     }
@@ -247,4 +246,18 @@ pub fn is_true_remark(diary: Diary, remark: Str) -> Bool {
     remark
       == "{returned.size} toys came back. Inspecting after {bench.name} would have caught {caught} of them."
   })
+}
+
+// Whether the work in `slow`'s name on the day's toys would take them longer than it would `quick`.
+fn is_slower(diary: Diary, slow: Hand, quick: Hand) -> Bool {
+  var lead = 0.0
+  for toy in diary.toys {
+    for (person, bench), work in toy.work {
+      if person == slow.worker.person {
+        lead += F64(work) / F64(slow.worker.pace(bench)) - F64(work) / F64(quick.worker.pace(bench))
+      }
+    }
+  }
+
+  lead > 0.0
 }

@@ -4,7 +4,7 @@ part clearing
 import random
 import ./crew { Person, Worker }
 import ./toy { Defect, Toy, seconds_to_inspect }
-import ./workshop { Bench, Kind, bench_count }
+import ./workshop { Bench, Kind, Work, bench_count }
 
 pub const seconds_between_benches = 10
 
@@ -22,6 +22,10 @@ pub type Post {
   claim if @toy is some(held) { held.bench == @bench }
   claim @worker.person == @this_morning.person
   claim @seconds_walked < seconds_between_benches
+
+pub fn Post.work_today(self, bench: Bench) -> Work {
+  @worker.practice_at(bench) - @this_morning.practice_at(bench)
+}
 
 // `returned` is a faulty toy that no inspection caught, and which a customer sent back.
 pub type Fate = good | scrapped | returned
