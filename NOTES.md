@@ -29,5 +29,6 @@
 - Wood is paid for every toy started. A faulty toy that leaves the line comes back the same day, fills no order and costs its price.
 - Coins can go below zero, and the game goes on.
 - The seed decides which steps each worker knows at first, the orders and the slips. Nothing is saved.
+- Marta calls a worker slow only if the one who waited behind them would do their day's work sooner, at the paces that `crew` shows that evening.
 - The verdict is one star for half of Marta's coins, two for four fifths and three for beating her.
 - A mistaken command is explained on standard output and changes nothing. The end of input ends the game.

@@ -6,6 +6,7 @@ import ./workshop { Bench }
 
 // Less than this isn't worth a remark.
 const notable_wait = 90 * 60
+const notable_lag = 60
 const notable_returns = 3
 
 pub fn remarks(shift: Shift) -> List<Text> {
@@ -14,7 +15,8 @@ pub fn remarks(shift: Shift) -> List<Text> {
 
 fn on_waiting(shift: Shift) -> Text? {
   posts = shift.line.posts
-  place = try posts.find_max_by(post => shift.seconds_on(post.worker.person, :waiting))
+  place = posts.find_max_by(post => shift.seconds_on(post.worker.person, :waiting))
+    else panic("a lineup isn't empty")
   waiter = posts[place].worker
   seconds = shift.seconds_on(waiter.person, :waiting)
   if seconds < notable_wait { return none }
@@ -36,8 +38,16 @@ fn slow_hands(ahead: [Post], waiter: Worker) -> Post? {
     }
   }
 
-  slowest = try ahead.min_by(post => post.worker.person.speed)
-  if slowest.worker.person.speed < waiter.person.speed { slowest } else { none }
+  slowest = try ahead.max_by(post => seconds_lost(post, waiter))
+  if seconds_lost(slowest, waiter) >= notable_lag { slowest } else { none }
+}
+
+// How much longer the day's work at `post` takes its worker than it would take `other`.
+fn seconds_lost(post: Post, other: Worker) -> Int {
+  Bench.all.sum(bench => {
+    work = post.work_today(bench)
+    work / post.worker.pace(bench) - work / other.pace(bench)
+  })
 }
 
 fn on_returns(shift: Shift) -> Text? {

@@ -228,15 +228,12 @@ fn marker(glimpse: Glimpse) -> Text {
   "{glimpse.person.title[..1]}{number}{mark}"
 }
 
-// Whether a remark of Marta's has its facts right. Which advice she gives is up to her.
+// Whether a remark of Marta's has its facts right, and its advice fits the shift.
 pub fn is_true_remark(diary: Diary, remark: Str) -> Bool {
   waits = diary.hands.map(hand => seconds_by_bench(diary, hand, "waiting").sum())
   for place, hand in diary.hands {
     if remark.starts_with("{hand.title()} waited {(waits[place] + 30) / 60} minutes.") {
-      is_blamed_fairly = diary.hands[place + 1..].any(
-        ahead => is_slower(diary, ahead, hand) and remark.ends_with("like {ahead.title()}'s.")
-      )
-      return waits[place] == waits.max() and (is_blamed_fairly or not remark.contains("slow ones"))
+      return waits[place] == waits.max() and is_fair_advice(diary, place, remark)
     }
   }
 
@@ -248,16 +245,28 @@ pub fn is_true_remark(diary: Diary, remark: Str) -> Bool {
   })
 }
 
-// Whether the work in `slow`'s name on the day's toys would take them longer than it would `quick`.
-fn is_slower(diary: Diary, slow: Hand, quick: Hand) -> Bool {
-  var lead = 0.0
+// Marta may only call someone slow who is, and has to if anyone ahead of the waiter plainly is.
+fn is_fair_advice(diary: Diary, waiter: Int, remark: Str) -> Bool {
+  lags =
+    diary.hands[waiter + 1..].map(hand => (hand.title(), lag(diary, hand, diary.hands[waiter])))
+  if remark.contains("slow ones") {
+    lags.any(((name, seconds)) => seconds > 0.0 and remark.ends_with("like {name}'s."))
+  } else {
+    lags.all(((_, seconds)) => seconds < 120.0)
+  }
+}
+
+// How many seconds longer the work in `slow`'s name takes them than it would take `quick`.
+fn lag(diary: Diary, slow: Hand, quick: Hand) -> F64 {
+  var seconds = 0.0
   for toy in diary.toys {
     for (person, bench), work in toy.work {
       if person == slow.worker.person {
-        lead += F64(work) / F64(slow.worker.pace(bench)) - F64(work) / F64(quick.worker.pace(bench))
+        seconds += F64(work) / F64(slow.worker.pace(bench))
+        seconds -= F64(work) / F64(quick.worker.pace(bench))
       }
     }
   }
 
-  lead > 0.0
+  seconds
 }
