@@ -22,6 +22,13 @@ test "she doesn't call Dev slow when practice has made him the quicker one" {
   expect not first_remarks(plan, seed: 6)[0].contains("slow ones")
 }
 
+test "she doesn't ask for toys of a like size when they're all tops" {
+  plan = Plan { lineup: [:dev, :ada, :effie, :cleo, :bo], mix: [1, 0, 0, 0], inspections: [:wrap] }
+  expect first_remarks(plan) is [remark]
+    and remark.starts_with("Dev waited")
+    and not remark.contains("like size")
+}
+
 test "she has nothing to say when nobody waits and nothing comes back" {
   expect first_remarks(Plan { lineup: [:bo], mix: [1, 0, 0, 0], inspections: [:wrap] }).is_empty()
 }
