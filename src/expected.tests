@@ -245,6 +245,18 @@ pub fn is_true_remark(diary: Diary, remark: Str) -> Bool {
   })
 }
 
+// Whether a remark suggests only changes that the player could make, and hasn't made already.
+pub fn is_news(diary: Diary, remark: Str) -> Bool {
+  if remark.contains("Fewer workers") and diary.hands.size == 1 { return false }
+  if remark.contains("like size") and diary.toys.all(toy => toy.kind == diary.toys[0].kind) {
+    return false
+  }
+
+  not diary.spent.keys().any(
+    ((_, bench, doing)) => doing == "inspecting" and remark.contains("after {bench.name}")
+  )
+}
+
 // Marta may only call someone slow who is, and has to if anyone ahead of the waiter plainly is.
 fn is_fair_advice(diary: Diary, waiter: Int, remark: Str) -> Bool {
   lags =

@@ -3,8 +3,8 @@ import ./crew { hire }
 import ./expected { squeezed }
 import ./model { Choices, Diary }
 import ./orders { draw_orders }
-import ./plan { Lineup, Mix }
-import ./workshop { Bench, Kind }
+import ./plan { Lineup, Mix, Share }
+import ./workshop { Bench, Kind, kind_count }
 
 type Move =
   | show(Screen)
@@ -81,7 +81,10 @@ fn expect_the_truth(seed: Int, plans: [Plan]) {
     expect squeezed(tables)
       == expected.shift_report(diary, day)
         + books.settle(diary, orders.filter(order => order.due == day))
-    expect squeezed(remarks else "").all(remark => expected.is_true_remark(diary, remark))
+    for remark in squeezed(remarks else "") {
+      expect expected.is_true_remark(diary, remark) and expected.is_news(diary, remark)
+    }
+
     expect printed.contains(": {books.coins} coins")
 
     expect squeezed(game.say("defects")) == expected.defects(diary)
@@ -115,4 +118,10 @@ test "the same goes for a whole season, with a new lineup and new inspections ea
     Plan { lineup: [:cleo, :dev, :bo], mix: [999, 1, 999, 1], inspections: [:carve, :oil] },
     Plan { lineup: [:dev, :effie, :cleo, :bo], mix: [1, 2, 3, 4], inspections: [:sand] },
   ])
+}
+
+test "the same goes for a full line in order of speed, which makes one kind of toy" {
+  var mix: [Share; kind_count] = [0; kind_count]
+  mix[each(0..kind_count)] = 1
+  expect_the_truth(1, [Plan { lineup: [:dev, :ada, :effie, :cleo, :bo], mix, inspections: [] }])
 }
