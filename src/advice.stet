@@ -2,7 +2,7 @@
 import ./crew { Worker }
 import ./line { Post }
 import ./shift { Shift, to_minutes }
-import ./workshop { Bench }
+import ./workshop { Bench, Kind }
 
 // Less than this isn't worth a remark.
 const notable_wait = 90 * 60
@@ -24,9 +24,15 @@ fn on_waiting(shift: Shift) -> Text? {
   waited = "{waiter.person.title} waited {to_minutes(seconds)} minutes"
   if slow_hands(posts[place + 1..], waiter) is some(slow) {
     "{waited}. Quick hands are wasted behind slow ones like {slow.worker.person.title}'s."
-  } else {
+  } else if has_several_kinds(shift) {
     "{waited}. Fewer workers, or toys of a like size, would jam less."
+  } else {
+    "{waited}. Fewer workers would jam less."
   }
+}
+
+fn has_several_kinds(shift: Shift) -> Bool {
+  Kind.all.count(kind => shift.line.finished.any(done => done.toy.kind == kind)) > 1
 }
 
 // Returns whoever held up `waiter` by being slower, if any of those ahead did.

@@ -252,9 +252,8 @@ pub fn is_news(diary: Diary, remark: Str) -> Bool {
     return false
   }
 
-  not diary.spent.keys().any(
-    ((_, bench, doing)) => doing == "inspecting" and remark.contains("after {bench.name}")
-  )
+  not diary.spent.keys()
+    .any(((_, bench, doing)) => doing == "inspecting" and remark.contains("after {bench.name}"))
 }
 
 // Marta may only call someone slow who is, and has to if anyone ahead of the waiter plainly is.
