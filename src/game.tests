@@ -63,6 +63,14 @@ fn Game.type_in(edit self, plan: Plan) {
   _ = @say("inspect " + if benches.is_empty() { "none" } else { benches })
 }
 
+test "a time that can't be watched isn't offered in the refusal" {
+  // This shift ends on the stroke of the bell, so its last minute is 15:59.
+  var game = Game(1)
+  game.type_in(Plan { lineup: [:bo], mix: [2, 1, 0, 2], inspections: [:carve, :drill, :sand] })
+  _ = game.say("run")
+  expect game.say("watch 16:00").ends_with("from 08:00 to 15:59.")
+}
+
 // Types in and runs each plan, and compares what the game then prints with what the model saw.
 fn expect_the_truth(seed: Int, plans: [Plan]) {
   var game = Game { seed, season: Season(seed), martas_coins: 3000 }
