@@ -71,6 +71,26 @@ test "a time that can't be watched isn't offered in the refusal" {
   expect game.say("watch 16:00").ends_with("from 08:00 to 15:59.")
 }
 
+test "a refusal's range has just the times, or the toys, that can be looked at" {
+  // A lone worker whose toys are inspected early is often empty-handed at the bell.
+  seed = each(0..40)
+  var game = Game { seed, season: Season(seed), martas_coins: 3000 }
+  game.type_in(Plan { lineup: [:bo], mix: [1, 0, 0, 0], inspections: [:saw] })
+  _ = game.say("run")
+
+  for verb, requests in Map.of_pairs([("watch", every_time()), ("card", toy_numbers())]) {
+    refusal = game.say("{verb} {requests[0]}")
+    shown = requests.filter(request => game.say("{verb} {request}") != refusal)
+    expect refusal.ends_with(" {shown[0]} to {shown[shown.size - 1]}.")
+  }
+}
+
+fn every_time() -> List<Text> {
+  List.filled_by(24 * 60, minute => "{(minute / 60).zero_pad(2)}:{(minute % 60).zero_pad(2)}")
+}
+
+fn toy_numbers() -> List<Text> { List.filled_by(200, number => "{number}") }
+
 // Types in and runs each plan, and compares what the game then prints with what the model saw.
 fn expect_the_truth(seed: Int, plans: [Plan]) {
   var game = Game { seed, season: Season(seed), martas_coins: 3000 }
