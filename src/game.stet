@@ -70,8 +70,9 @@ fn Game.obey(edit self, command: Command) -> Text {
     }
     :watch(minute) => {
       worked = @last_day().shift
+      last_minute = worked.snapshots.size - 1
       replay.show_replay(worked, minute) else fail Refusal {
-        message: "The last shift ran from {clock(0)} to {clock(worked.seconds)}.",
+        message: "You can watch the last shift from {clock(0)} to {clock(60 * last_minute)}.",
       }
     }
     :run => {
