@@ -1,5 +1,5 @@
-// Why the line can't jam once the bell has rung. Each turn either lowers `effort_left`, or changes
-// nothing because the worker is idle. While a toy is on the line, they can't all be idle.
+// Why the line can't jam. Each turn starts a toy, lowers `effort_left`, or changes nothing because
+// the worker is idle. While a toy is on the line, they can't all be idle.
 part of line
 
 // This is more than the longest step, its inspection and the walk back from it.

@@ -253,8 +253,14 @@ pub fn Line.turn(
     }
   }
 
-  // With no toy to start, a turn brings the line closer to being clear, or else it's an idle one.
-  claim if next is none { is_headway_or_idle(old @posts, @posts, place) }
+  // A turn starts a toy or brings the line closer to being clear, or else it's an idle one.
+  claim @started > old @started
+    or (@started == old @started and is_headway_or_idle(old @posts, @posts, place))
+
+  // On an empty line, the first worker goes and starts a toy if there's one to start.
+  claim if place == 0 and next is not none and (old self).is_clear() {
+    @started > old @started or effort_left(@posts) < effort_left(old @posts)
+  }
 
   held = @posts[place].toy else return @fetch(place, second, next)
   if held.work_left() > 0 {
@@ -341,7 +347,11 @@ fn Line.finish(edit self, place: Size) {
 fn Line.fetch(edit self, place: Size, second: Int, next: Kind?) -> Activity {
   proved require place < @posts.size and @posts[place].toy is none
 
-  claim if next is none { is_headway_or_idle(old @posts, @posts, place) }
+  claim @started > old @started
+    or (@started == old @started and is_headway_or_idle(old @posts, @posts, place))
+  claim if place == 0 and next is not none and (old self).is_clear() {
+    @started > old @started or effort_left(@posts) < effort_left(old @posts)
+  }
 
   if next is none and @posts[..place].all(post => post.toy is none) { return :tidying }
 

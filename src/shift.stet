@@ -72,6 +72,11 @@ fn Shift.tick(edit self, sequence: [Kind], edit luck: random.Rng) {
       and ((old @line).is_clear() or effort_left(@line.posts) < effort_left(old @line.posts))
   }
 
+  // Nor does the line stand still before the bell. Every second starts a toy or makes headway.
+  claim if old @seconds < seconds_until_bell and @line.posts.size > 0 {
+    @line.started > old @line.started or effort_left(@line.posts) < effort_left(old @line.posts)
+  }
+
   finished_before = @line.finished.size
   var activities = List.filled(@line.posts.size, Activity.waiting)
   for place in reverse 0..@line.posts.size {
@@ -80,11 +85,14 @@ fn Shift.tick(edit self, sequence: [Kind], edit luck: random.Rng) {
     }
 
     invariant if @seconds >= seconds_until_bell { @line.started == old @line.started }
-    invariant if @seconds >= seconds_until_bell {
-      effort_left(@line.posts) < effort_left(old @line.posts)
-        or (@line.posts == old @line.posts
-          and every ahead in place..@line.posts.size { may_idle(old @line.posts, ahead) })
-    }
+    invariant @line.started >= old @line.started
+    invariant @line.started > old @line.started
+      or effort_left(@line.posts) < effort_left(old @line.posts)
+      or (@line.posts == old @line.posts
+        and every ahead in place..@line.posts.size { may_idle(old @line.posts, ahead) }
+        and not (place == 0 < @line.posts.size
+          and @seconds < seconds_until_bell
+          and (old @line).is_clear()))
 
     next = if @seconds < seconds_until_bell {
       sequence[@line.started % sequence.size]
