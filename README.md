@@ -38,7 +38,7 @@ For any lineup, mix, inspections and luck:
 - Workers keep their order along the line, and no bench ever has two toys. A worker moves at most one bench in a second, forward only with a toy and back only without one.
 - A handoff passes a toy unchanged to the next worker, at the same bench, and is recorded as it happened. No step's work is skipped or done twice.
 - The practice that a worker gains at a step is exactly their work at that step on the day's toys, and a day off adds none. Pace and care at a step depend on no other practice, and never get worse with more.
-- A defect is recorded with the step being worked and the worker doing it, and nothing done to the toy afterward changes that record. That every slip is recorded is only tested.
+- Every slip is recorded as a defect, with the step being worked and the worker doing it, and nothing done to the toy afterward changes that record.
 - A toy has its whole inspection, after the work at that bench, before it's carried on or comes off. A toy with a defect is never carried past an inspection, and no other toy is scrapped.
 - The toys that come off in a shift are the ones that were started, each once. A finished toy stays as it was, and so does a day that has been worked.
 - Every toy with no defects is either on the shelf or has been delivered, once, and no other toy is. An order goes out once, on its day, and is short only if the shelf has run out of its kind.

@@ -81,6 +81,16 @@ pub fn Toy.work(edit self, edit worker: Worker, second: Int, edit luck: random.R
   claim @defects == old @defects
     or @defects == old @defects + [Defect { bench: @bench, person: worker.person, second }]
 
+  // Luck is tried once, on just this second's work, and every slip leaves a defect.
+  claim Worker.slips.calls.size == 1
+  claim before Worker.slips(who, step, amount, _) {
+    who == old worker
+      and step == old @bench
+      and amount == min(who.pace(step), (old self).work_left())
+  }
+
+  claim (@defects.size > old @defects.size) == (Worker.slips returned true)
+
   work = min(worker.pace(@bench), @work_left())
   if worker.slips(@bench, work, edit luck) {
     @defects.push(Defect { bench: @bench, person: worker.person, second })
