@@ -2,8 +2,9 @@
 // the worker is idle. While a toy is on the line, they can't all be idle.
 part of line
 
-// This is more than the longest step, its inspection and the walk back from it.
-const effort_per_bench = 100_000
+// This is more than a step's work, its inspection and the walk back from it, even if the step has
+// the 255 minutes that the table of kinds can hold.
+const effort_per_bench = 2_000_000
 
 // Adds up all that could still be done with no new toys: work, inspecting, handoffs and walking.
 pub spec fn effort_left(posts: [Post]) -> Int {
