@@ -365,7 +365,7 @@ fn Line.fetch(edit self, place: Size, second: Int, next: Kind?) -> Activity {
     proof one_post_changed(old @posts, @posts, place)
   } else {
     if @has_toy_at(bench) { return :waiting }
-    kind = next else return :tidying
+    kind = next else panic("after the bell, a worker at an empty saw is tidying")
     @started += 1
     @posts[place].pick_up(Toy(@started, kind))
   }
