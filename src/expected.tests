@@ -1,5 +1,6 @@
 // What the game should print about a shift, worked out from the model's diary. Spacing is left to
 // the tests that hold whole screens.
+import ./crew { Worker }
 import ./model { Diary, Event, Glimpse, Hand, Piece }
 import ./orders { Order }
 import ./workshop { Bench, Kind }
@@ -169,7 +170,12 @@ fn tally(events: [Event], hand: Hand) -> Text {
 }
 
 // The shelf and the cash box, kept a toy at a time.
-pub data Books { shelf: List<Kind> = [], coins: Int = 0 }
+pub data Books {
+  shelf: List<Kind> = [],
+  coins: Int = 0,
+  toys_sent: Int = 0,
+  orders_filled: Int = 0,
+}
 
 // Enters a day in the books, and returns the report's table of coins.
 pub fn Books.settle(edit self, diary: Diary, due: [Order]) -> List<Text> {
@@ -182,6 +188,8 @@ pub fn Books.settle(edit self, diary: Diary, due: [Order]) -> List<Text> {
       sent += 1
     }
 
+    @toys_sent += sent
+    if sent == order.count { @orders_filled += 1 }
     toys = "{order.count} {order.kind.name}s"
     entries.push(
       if sent == order.count {
@@ -200,6 +208,60 @@ pub fn Books.settle(edit self, diary: Diary, due: [Order]) -> List<Text> {
   profit = entries.sum(entry => entry.1)
   @coins += profit
   ["Coins"] + entries.map(((what, coins)) => "{what} {coins}") + ["The day's profit {profit}"]
+}
+
+fn Books.stock(self) -> Text {
+  counts = Kind.all.filter(kind => @shelf.has(kind)).map(kind => {
+    count = @shelf.count(toy => toy == kind)
+    if count == 1 { "1 {kind.name}" } else { "{count} {kind.name}s" }
+  })
+
+  if counts.is_empty() { "nothing" } else { counts.join(", ") }
+}
+
+// The orders that are known on the morning of `today`. The shelf goes to the earliest first.
+pub fn Books.order_book(self, orders: [Order], today: Int) -> List<Text> {
+  var lines: List<Text> = [
+    "Orders (paid by the toy, and the bonus is for a whole order on its day)",
+    "due for order to make pays bonus",
+  ]
+  var wanted = Map<Kind, Int>()
+  for day in today..=today + 2 {
+    for order in orders.filter(each => each.due == day) {
+      edit so_far = wanted.get_or_insert(order.kind, 0)
+      so_far += order.count
+      to_make = (so_far - @shelf.count(toy => toy == order.kind)).clamp(0, order.count)
+      due = if day == today { "tonight" } else { "day {day}" }
+      terms = "{cell(to_make)} {order.count * order.kind.price} {order.bonus}"
+      lines.push("{due} {order.customer} {order.count} {order.kind.name}s {terms}")
+    }
+  }
+
+  lines + ["On the shelf: {@stock()}"]
+}
+
+// The totals at the end of the season, which come before the verdict.
+pub fn Books.totals(self) -> List<Text> {
+  [
+    "You filled {@orders_filled} of 14 orders, and {@toys_sent} good toys went out.",
+    "Left on the shelf: {@stock()}",
+  ]
+}
+
+// The crew's screen, from the table of paces on.
+pub fn skills(crew: [Worker]) -> List<Text> {
+  var paces: List<Text> = ["Pace at each step (100 is standard)", benches]
+  var slips: List<Text> = ["Slips in 1,000 minutes' worth of work", benches]
+  for worker in crew {
+    paces.push("{worker.person.title} " + by_bench(bench => "{worker.pace(bench)}"))
+    slips.push(
+      "{worker.person.title} " + by_bench(bench => {
+        (F64(worker.slip_risk(bench)) * 1000.0 / 100_000.0).to_fixed(1)
+      })
+    )
+  }
+
+  paces + slips
 }
 
 // The replay from `minute` on, without its key.

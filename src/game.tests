@@ -99,6 +99,7 @@ fn expect_the_truth(seed: Int, plans: [Plan]) {
   var books = expected.Books {}
   for index, plan in plans {
     day = index + 1
+    expect squeezed(game.say("orders")) == books.order_book(orders, day)
     game.type_in(plan)
     printed = game.say("run")
     diary = model.work_a_shift(plan, edit crew, edit luck)
@@ -114,6 +115,10 @@ fn expect_the_truth(seed: Int, plans: [Plan]) {
     }
 
     expect printed.contains(": {books.coins} coins")
+    expect squeezed(game.say("crew")).ends_with(expected.skills(crew))
+    if day == 7 {
+      expect books.totals().all(line => squeezed(printed).has(line))
+    }
 
     expect squeezed(game.say("defects")) == expected.defects(diary)
     for number in 0..=diary.toys.size + 1 {
