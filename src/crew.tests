@@ -9,6 +9,18 @@ test "practice speeds up the step that was practised, and no other" {
   expect Bench.all.all(bench => bench == :glue or cleo.pace(bench) == 75)
 }
 
+test "with practice, anyone's pace goes from 60% toward 140%, and their slips toward a tenth" {
+  person = each(Person.all)
+  bench = each(Bench.all)
+  novice = Worker(person)
+  var master = Worker(person)
+  master.practise(bench, 10_000 * work_per_hour)
+
+  expect novice.pace(bench) == person.speed * 60 / 100
+  expect person.speed * 139 / 100 <= master.pace(bench) <= person.speed * 140 / 100
+  expect master.slip_risk(bench) * 10 == novice.slip_risk(bench) > 0
+}
+
 test "everyone starts with their number of known steps" (seed: u32) {
   var luck = random.new(seed)
   crew = hire(edit luck)
