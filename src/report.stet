@@ -63,7 +63,7 @@ fn learning(shift: Shift) -> Text {
 }
 
 fn progress(post: Post, bench: Bench) -> Text {
-  if post.worker.practice_at(bench) == post.this_morning.practice_at(bench) { return "." }
+  if post.work_today(bench) == 0 { return "." }
   before = post.this_morning.pace(bench)
   "{before}+{post.worker.pace(bench) - before}"
 }

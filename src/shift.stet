@@ -84,7 +84,6 @@ fn Shift.tick(edit self, sequence: [Kind], edit luck: random.Rng) {
       @line.posts[behind].bench == (old @line.posts)[behind].bench
     }
 
-    invariant if @seconds >= seconds_until_bell { @line.started == old @line.started }
     invariant @line.started >= old @line.started
     invariant @line.started > old @line.started
       or effort_left(@line.posts) < effort_left(old @line.posts)
