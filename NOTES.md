@@ -3,6 +3,7 @@
 ## Open questions about the spec
 - The brief doesn't say what an inspection does with a faulty toy. Here it finds every defect made so far, and the toy is scrapped.
 - It doesn't say what becomes of unfinished toys when a shift ends. Here no toy is started after the bell, and the crew finishes those on the line, so that a new lineup never inherits a half-made toy.
+- It doesn't say who starts a toy when several empty-handed workers are at the saw. Here it's the one furthest along the lineup, so on a crowded line the first worker can be paid for a whole shift and never touch a toy. If the first worker always started it, they'd get some practice.
 - It gives no goal or ending. Here the game is a short season of orders, scored in coins.
 
 ## Rules that must always hold
@@ -13,11 +14,10 @@
 5. Each defect is traced to the step that caused it, and to the worker whose hands were on the toy.
 6. No toy vanishes or is counted twice, and a faulty toy never gets past an inspection or earns money.
 7. A toy has its whole inspection before it's carried on or scrapped.
-8. Every shift ends.
+8. The line never stands still, and every shift ends.
 
 ## Other rules that a player would notice
 - A shift starts at 08:00 with everyone at the saw, and the bell is at 16:00. Clearing the line after it costs no extra wages.
-- Of several empty-handed workers at the saw, the one furthest along the lineup starts the next toy.
 - Walking back takes 10 seconds a bench. Carrying a toy on, picking it up or putting it down takes one.
 - Waiting is standing with a finished step while the way is blocked, or empty-handed with nothing to take. Tidying is having nothing left to take after the bell.
 - A toy visits every bench, even one where it needs no work, and can be inspected there.

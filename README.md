@@ -43,14 +43,14 @@ For any lineup, mix, inspections and luck:
 - The toys that come off in a shift are the ones that were started, each once. A finished toy stays as it was, and so does a day that has been worked.
 - Every toy with no defects is either on the shelf or has been delivered, once, and no other toy is. An order goes out once, on its day, and is short only if the shelf has run out of its kind.
 - The coins are the price of the toys delivered and the bonuses for whole orders, less wages, wood and the price of each returned toy. A faulty toy earns nothing.
-- The line never jams: every shift ends, and the game finishes answering any line that's typed. How soon is only tested.
+- The line never jams: in every second of a shift, someone gets on with something. Every shift ends, and the game finishes answering any line that's typed. How soon is only tested.
 - A command that's refused changes nothing, and only `run` changes the crew, the shelf or the coins.
 
 The proofs are about the game's own records, and stop short of the text that's read and printed. They take the tables of toys and workers as given. Indexes and arithmetic that the compiler couldn't prove safe are checked at run time, and it isn't proved that those checks never stop the game.
 
 ## What's only tested
 
-Generated games are typed in and compared with a plain model of the workshop, in src/model.tests. That covers who walks back to whom and when, how long things take, which kind each toy is, and all that `report`, `defects`, `card` and `watch` print, including who's blamed for each defect. Of Marta's remarks, it checks the facts.
+Generated games are typed in and compared with a plain model of the workshop, in src/model.tests. That covers who walks back to whom and when, how long things take, which kind each toy is, and all that `report`, `defects`, `card` and `watch` print, including who's blamed for each defect. It also covers `orders`, the skills in `crew` and the season's totals. Of Marta's remarks, it checks the facts, that whoever she calls slow is slow, and that she suggests no change that you've already made. Whether her advice would earn more isn't checked.
 
 The model shares the game's hiring, orders, pace, slip rates and the mix's proportions, which have tests of their own. So do the commands and Marta's score. The other screens are only spot-checked.
 
