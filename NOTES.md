@@ -1,10 +1,7 @@
 # Notes
 
 ## Open questions about the spec
-- The brief doesn't say what an inspection does with a faulty toy. Here it finds every defect made so far, and the toy is scrapped.
-- It doesn't say what becomes of unfinished toys when a shift ends. Here no toy is started after the bell, and the crew finishes those on the line, so that a new lineup never inherits a half-made toy.
-- It doesn't say who starts a toy when several empty-handed workers are at the saw. Here it's the one furthest along the lineup, so on a crowded line the first worker can be paid for a whole shift and never touch a toy. If the first worker always started it, they'd get some practice.
-- It gives no goal or ending. Here the game is a short season of orders, scored in coins.
+None.
 
 ## Rules that must always hold
 1. Workers never overtake one another, and move one bench at a time.
@@ -15,20 +12,33 @@
 6. No toy vanishes or is counted twice, and a faulty toy never gets past an inspection or earns money.
 7. A toy has its whole inspection before it's carried on or scrapped.
 8. The line never stands still, and every shift ends.
+9. A toy is started for an order only if that's the first listed order that's short, and for the mix only if none is.
+10. No toy counts toward two orders, and an order never gets a toy that one ahead of it in the queue still needs.
+11. Which toy is started never depends on a defect that no inspection has found.
 
 ## Other rules that a player would notice
-- A shift starts at 08:00 with everyone at the saw, and the bell is at 16:00. Clearing the line after it costs no extra wages.
+- A shift starts at 08:00 with everyone at the saw, and the bell is at 16:00. No toy is started after it, even for a short order. The crew finishes those on the line, for no extra wages.
+- When several empty-handed workers are at the saw, the one furthest along the lineup starts the toy. So on a crowded line the first can be paid for a whole shift and never touch one.
 - Walking back takes 10 seconds a bench. Carrying a toy on, picking it up or putting it down takes one.
 - Waiting is standing with a finished step while the way is blocked, or empty-handed with nothing to take. Tidying is having nothing left to take after the bell.
 - A toy visits every bench, even one where it needs no work, and can be inspected there.
+- An inspection finds every defect made so far, and a toy that has any is scrapped.
 - Whoever holds the toy inspects it. That teaches nothing, and a handoff keeps a part-done inspection.
 - Skill is kept for each step, whatever the toy. Pace rises from 60% toward 140% of a worker's speed, and slips fall toward a tenth.
-- A share in the mix is a whole number from 0 to 999. The kinds are spread evenly, and the pattern starts afresh each morning.
-- Two orders fall due each day, and are known two days ahead. Each goes out on its own evening with whatever the shelf has, and the rest of it lapses.
+- A share in the mix is a whole number from 0 to 999. The kinds are spread evenly, and the pattern starts afresh each morning. It moves on only when a toy is started for the mix.
+- Two orders fall due each day, and are numbered 1 to 14 as they do. An order is open from two days ahead until it goes out.
+- `fill 3 1 4` replaces the list, and an order drops off it once it has gone out. `fill all` lists every open order by number, each morning. A game begins with `fill none`.
+- `fill` refuses, in this order: any other form, a number given twice, a closed workshop, a number that isn't open. It reads a number as `card` does, but with no #, so -1 isn't open, and one too long for 64 bits is a mistake of form.
+- The queue is the listed orders, in the list's order, and then the other open ones by number. Each takes what it needs of its kind from the toys that are left, and is short if it gets too few. No toy is tied to an order.
+- To choose a toy to start, the morning's shelf is shared out with all of today's toys that haven't been scrapped, finished or not. A toy stops counting the moment that it's scrapped, and a faulty one that isn't caught counts all shift.
+- In the evening the shelf is shared out, with the day's good toys. An order due that night is sent just its share, even if toys stay on the shelf for a later order that's ahead of it, and the rest of it lapses.
+- `to make` is how short an order is when the shelf is shared out along the queue. The rows of `orders`, and of the report's coins, stay in number order.
+- On a day with a list, the report gives the toys started for each listed order and for the mix, and how short each order is that evening. Changing the list afterward doesn't change it.
 - Spare good toys stay on the shelf for later orders, and are worth nothing after day 7.
-- Wood is paid for every toy started. A faulty toy that leaves the line comes back the same day, fills no order and costs its price.
+- Wood is paid for every toy started. A faulty toy that leaves the line comes back that evening, fills no order and costs its price.
 - Coins can go below zero, and the game goes on.
 - The seed decides which steps each worker knows at first, the orders and the slips. Nothing is saved.
 - Marta calls a worker slow only if the one who waited behind them would do their day's work sooner, at the paces that `crew` shows that evening.
+- Marta plays `fill all` with the opening mix, everyone from slowest to quickest, and `inspect wrap`. A player who copies her ties with her.
 - The verdict is one star for half of Marta's coins, two for four fifths and three for beating her.
 - A mistaken command is explained on standard output and changes nothing. The end of input ends the game.
