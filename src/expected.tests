@@ -223,7 +223,7 @@ fn Books.stock(self) -> Text {
 pub fn Books.order_book(self, orders: [Order], today: Int) -> List<Text> {
   var lines: List<Text> = [
     "Orders (paid by the toy, and the bonus is for a whole order on its day)",
-    "due for order to make pays bonus",
+    "# due for order to make pays bonus",
   ]
   var wanted = Map<Kind, Int>()
   for day in today..=today + 2 {
@@ -233,7 +233,7 @@ pub fn Books.order_book(self, orders: [Order], today: Int) -> List<Text> {
       to_make = (so_far - @shelf.count(toy => toy == order.kind)).clamp(0, order.count)
       due = if day == today { "tonight" } else { "day {day}" }
       terms = "{cell(to_make)} {order.count * order.kind.price} {order.bonus}"
-      lines.push("{due} {order.customer} {order.count} {order.kind.name}s {terms}")
+      lines.push("{order.number} {due} {order.customer} {order.count} {order.kind.name}s {terms}")
     }
   }
 

@@ -25,8 +25,8 @@ const customers: List<Text> = [
   "A Man in a Red Coat",
 ]
 
-// `due` is a day, counted from 1. `bonus` is paid only if the whole order is delivered.
-pub data Order { customer: Text, kind: Kind, count: Size, due: Int, bonus: Size }
+// `number` and the day `due` count from 1. `bonus` is paid only if the whole order is delivered.
+pub data Order { number: Int, customer: Text, kind: Kind, count: Size, due: Int, bonus: Size }
 
 pub data Delivery { order: Order, sent: Size }
 
@@ -36,7 +36,7 @@ pub fn Delivery.payment(self) -> Int {
   @sent * @order.kind.price + if @is_complete() { @order.bonus } else { 0 }
 }
 
-// Returns two orders for each day, of different kinds, in the order that they're due.
+// Returns two orders for each day, of different kinds, numbered in the order that they're due.
 pub fn draw_orders(edit luck: random.Rng) -> List<Order> {
   claim every order in result { order.count > 0 }
 
@@ -47,7 +47,14 @@ pub fn draw_orders(edit luck: random.Rng) -> List<Order> {
       count =
         (if nth == 0 { first_minutes } else { minutes - first_minutes }) / kind.total_minutes()
       bonus = (count * kind.price * luck.between(20, 50) / 100).round_up(10)
-      orders.push(Order { customer: customers[orders.size], kind, count, due: index + 1, bonus })
+      orders.push(Order {
+        number: orders.size + 1,
+        customer: customers[orders.size],
+        kind,
+        count,
+        due: index + 1,
+        bonus,
+      })
     }
   }
 

@@ -1,5 +1,5 @@
 test "a short delivery is paid by the toy, and a whole one earns the bonus too" {
-  order = Order { customer: "The Mayor", kind: :boat, count: 10, due: 1, bonus: 50 }
+  order = Order { number: 1, customer: "The Mayor", kind: :boat, count: 10, due: 1, bonus: 50 }
   var shelf = Shelf()
   shelf.add(:boat, 19)
   shelf.add(:top, 5)
@@ -13,6 +13,7 @@ test "each day has two orders of different kinds, which add up to about its dema
   var luck = random.new(seed)
   orders = draw_orders(edit luck)
   expect orders.is_sorted_by(order => order.due)
+  expect orders.map(order => order.number) == List.filled_by(14, index => index + 1)
   for index, minutes in demand {
     due = orders.filter(order => order.due == index + 1)
     expect due.size == 2 and due[0].kind != due[1].kind

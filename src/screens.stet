@@ -90,9 +90,10 @@ pub fn inspections_line(plan: Plan) -> Text {
 }
 
 pub fn show_orders(season: Season) -> Text {
-  var rows: List<List<Text>> = [["due", "for", "order", "to make", "pays", "bonus"]]
+  var rows: List<List<Text>> = [["#", "due", "for", "order", "to make", "pays", "bonus"]]
   for (order, to_make) in season.backlog() {
     rows.push([
+      "{order.number}",
       if order.due == season.today() { "tonight" } else { "day {order.due}" },
       order.customer,
       order.kind.counted(order.count),
@@ -103,7 +104,7 @@ pub fn show_orders(season: Season) -> Text {
   }
 
   "Orders (paid by the toy, and the bonus is for a whole order on its day)\n"
-    + columns(rows, text_columns: 3)
+    + columns(rows, text_columns: 4)
     + "\n  On the shelf: {shelf_contents(season)}"
 }
 
