@@ -1,7 +1,7 @@
 // Reads a line that the player typed.
 import printf
 import ./crew { Person }
-import ./plan { Lineup, Mix, Share, max_share }
+import ./plan { Fill, Lineup, Mix, Share, max_share }
 import ./shift { opening_hour }
 import ./workshop { Bench, Kind, kind_count }
 
@@ -11,6 +11,7 @@ pub type Screen = help | plan | orders | crew | toys | report | defects
 pub type Command =
   | show(Screen)
   | lineup(Lineup)
+  | fill(Fill)
   | mix(Mix)
   | inspect(List<Bench>)
   | card(Int)
@@ -29,6 +30,7 @@ pub fn parse(line: Str) -> Command? {
   rest = words[1..]
   match verb {
     "lineup" => :lineup(parse_lineup(rest))
+    "fill" => :fill(parse_fill(rest))
     "mix" => :mix(parse_mix(rest))
     "inspect" => :inspect(parse_inspections(rest))
     "card" => :card(parse_toy_number(rest))
@@ -63,6 +65,28 @@ fn parse_lineup(words: [Str]) -> Lineup {
 
   Lineup.of(people)
     else fail Refusal { message: "Name the workers from the saw end, as in: lineup ada cleo bo" }
+}
+
+// Whether the numbers are those of open orders is left to the game.
+fn parse_fill(words: [Str]) -> Fill {
+  if words is ["all"] { return :all }
+  if words is ["none"] { return :only([]) }
+
+  numbers = words.filter_map(word => word.to_int())
+  if words.is_empty() or numbers.size < words.size {
+    fail Refusal { message: "Give the orders' numbers, as in: fill 3 1 (or: fill all, fill none)" }
+  }
+
+  var named = Set<Int>()
+  for number in numbers {
+    if named.has(number) {
+      fail Refusal { message: "The list names order {number} twice." }
+    }
+
+    named.add(number)
+  }
+
+  :only(numbers)
 }
 
 // Each toy may have a number before it, and has a share of 1 if it doesn't.

@@ -19,6 +19,21 @@ test "a mix takes a number before each toy" {
   expect parse("mix horse, 999 b, 0 tr") == :mix([0, 999, 1, 0])
 }
 
+test "a list is all, none, or the orders' numbers" {
+  expect parse("fill 3, 1 4") == :fill(:only([3, 1, 4]))
+  expect parse("FILL ALL") == :fill(:all) and parse("fill none") == :fill(:only([]))
+}
+
+test "any other list is refused, before a repeated number is looked for" {
+  rest =
+    each("", "tops", "all 2", "1 none", "all all", "#3", "1.5", "9 9 x", "99999999999999999999")
+  expect refusal("fill {rest}")
+    == "Give the orders' numbers, as in: fill 3 1 (or: fill all, fill none)"
+}
+
+expect refusal("fill 9 2 9") == "The list names order 9 twice."
+expect refusal("fill 1 2 02 1") == "The list names order 2 twice."
+
 test "a mistake is explained" {
   expect refusal("dance") == "There's no command \"dance\". Type help for the list."
   expect refusal("run 3") == "Type run by itself."
@@ -49,6 +64,6 @@ test "a share is checked as it's read" {
 }
 
 test "no line makes the parser panic, or sends a control character back" (rest: Text) {
-  verb = each("", "lineup ", "mix ", "inspect ", "card ", "watch ")
+  verb = each("", "lineup ", "fill ", "mix ", "inspect ", "card ", "watch ")
   expect refusal(verb + rest).bytes.all(byte => byte >= ' ')
 }

@@ -52,6 +52,12 @@ fn Game.obey(edit self, command: Command) -> Text {
       @plan.lineup = lineup
       screens.lineup_line(@plan)
     }
+    :fill(fill) => {
+      @check_open()
+      if fill is :only(numbers) { @check_orders(numbers) }
+      @plan.fill = fill
+      screens.fill_line(@plan)
+    }
     :mix(mix) => {
       @check_open()
       @plan.mix = mix
@@ -78,6 +84,10 @@ fn Game.obey(edit self, command: Command) -> Text {
     :run => {
       @check_open()
       @season.work_a_day(@plan)
+      if @plan.fill is :only(numbers) {
+        @plan.fill = :only(numbers.filter(number => @season.is_open(number)))
+      }
+
       paragraphs([report.show_day(@season.days[@season.days.size - 1]), @status()])
     }
     :quit => {
@@ -117,5 +127,13 @@ fn Game.status(self) -> Text {
 fn Game.check_open(self) {
   if @season.is_over() {
     fail Refusal { message: "The workshop has closed for the holiday. Look around, or quit." }
+  }
+}
+
+fn Game.check_orders(self, numbers: [Int]) {
+  if numbers.all(number => @season.is_open(number)) { return }
+  open = @season.open_orders()
+  fail Refusal {
+    message: "The open orders are numbered {open[0].number} to {open[open.size - 1].number}.",
   }
 }

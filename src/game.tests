@@ -3,12 +3,13 @@ import ./crew { hire }
 import ./expected { squeezed }
 import ./model { Choices, Diary }
 import ./orders { draw_orders }
-import ./plan { Lineup, Mix, Share }
+import ./plan { Fill, Lineup, Mix, Share }
 import ./workshop { Bench, Kind, kind_count }
 
 type Move =
   | show(Screen)
   | lineup(Lineup)
+  | fill(Fill)
   | mix(Mix)
   | inspect(List<Bench>)
   | card(Int)
@@ -19,6 +20,7 @@ fn to_command(move: Move) -> Command {
   match move {
     :show(screen) => :show(screen)
     :lineup(lineup) => :lineup(lineup)
+    :fill(fill) => :fill(fill)
     :mix(mix) => :mix(mix)
     :inspect(benches) => :inspect(benches)
     :card(number) => :card(number)
@@ -49,12 +51,28 @@ test "the last shift can still be studied after the season, but the plan is clos
   expect game.answer("report") is some(report) and last.starts_with(report)
   expect game.answer("card 999") is some(refusal)
     and refusal.starts_with("The last shift's toys are")
-  for line in ["lineup bo", "mix top", "inspect saw", "orders", "run"] {
+  for line in [
+    "lineup bo", "fill all", "fill none", "fill 99", "mix top", "inspect saw", "orders", "run",
+  ] {
     expect game.answer(line) == "The workshop has closed for the holiday. Look around, or quit."
   }
+
+  // A mistake in the list itself is pointed out first.
+  expect game.answer("fill 9 9") == "The list names order 9 twice."
 }
 
 fn Game.say(edit self, line: Str) -> Text { @answer(line) else panic("the line isn't blank") }
+
+test "only open orders can be listed, and each drops off once it has gone out" {
+  var game = Game(1)
+  expect game.say("fill 3 1 6") == "Fill: 3, 1, 6"
+  expect game.say(each("fill 1 7", "fill 0", "fill -1")) == "The open orders are numbered 1 to 6."
+  expect game.say("run").contains("Fill: 3, 6\n")
+  expect game.say("fill 2") == "The open orders are numbered 3 to 8."
+  expect game.say("run").contains("Fill: 6\n")
+  expect game.say("run").contains("Fill: none\n")
+  expect game.say("fill all") == "Fill: all" and game.say("run").contains("Fill: all\n")
+}
 
 fn Game.type_in(edit self, plan: Plan) {
   _ = @say("lineup " + plan.lineup.map(person => person.name).join(" "))

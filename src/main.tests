@@ -22,6 +22,7 @@ test "each part of the plan is confirmed, and a mistake leaves it alone" with sc
 
         The plan
           Lineup: Dev > Ada > Cleo (wages 190)
+          Fill: none
           Mix: 3 tops, 1 train
           Inspect: after sand, wrap\n\n
         """

@@ -1,4 +1,5 @@
-// What the player chooses before a shift: the lineup, the product mix and where to inspect.
+// What the player chooses before a shift: the lineup, the orders to work on, the product mix and
+// where to inspect.
 import ./crew { Person }
 import ./workshop { Bench, Kind, kind_count }
 
@@ -14,7 +15,10 @@ pub type Share = Int where 0 <= it <= max_share
 // Each kind's share of the toys that are started, in the order of `Kind.all`.
 pub type Mix = [Share; kind_count] where it.any(share => share > 0)
 
-pub data Plan { lineup: Lineup, mix: Mix, inspections: List<Bench> }
+// The orders to work on: every open one, or those with these numbers, most important first.
+pub type Fill = all | only(numbers: List<Int>)
+
+pub data Plan { lineup: Lineup, fill: Fill = :only([]), mix: Mix, inspections: List<Bench> }
 
 // Returns the order that toys are started in, over and over. Each kind is spread evenly through it,
 // so that a shift that ends partway through still has about the right proportions.

@@ -71,12 +71,19 @@ pub fn ending(season: Season, martas_coins: Int) -> Text {
 }
 
 pub fn show_plan(plan: Plan) -> Text {
-  "The plan\n" + indented([lineup_line(plan), mix_line(plan), inspections_line(plan)])
+  "The plan\n"
+    + indented([lineup_line(plan), fill_line(plan), mix_line(plan), inspections_line(plan)])
 }
 
 pub fn lineup_line(plan: Plan) -> Text {
   names = plan.lineup.map(person => "{person.title}").join(" > ")
   "Lineup: {names} (wages {plan.lineup.sum(person => person.wage)})"
+}
+
+pub fn fill_line(plan: Plan) -> Text {
+  :only(numbers) = plan.fill else return "Fill: all"
+  if numbers.is_empty() { return "Fill: none" }
+  "Fill: " + numbers.map(number => "{number}").join(", ")
 }
 
 pub fn mix_line(plan: Plan) -> Text {

@@ -101,6 +101,10 @@ pub fn Season.open_orders(self) -> List<Order> {
   @orders.filter(order => @today() <= order.due <= @today() + days_of_notice)
 }
 
+pub fn Season.is_open(self, number: Int) -> Bool {
+  @open_orders().any(order => order.number == number)
+}
+
 // Each open order, and how many of its toys aren't on the shelf yet. Earlier orders have first
 // call.
 pub fn Season.backlog(self) -> List<(Order, Int)> {
