@@ -1,8 +1,9 @@
 // What the game should print about a shift, worked out from the model's diary. Spacing is left to
 // the tests that hold whole screens.
 import ./crew { Worker }
-import ./model { Diary, Event, Glimpse, Hand, Piece }
+import ./model { Diary, Event, Glimpse, Hand, Piece, lacking, open_orders, queued_orders }
 import ./orders { Order }
+import ./plan { Fill }
 import ./workshop { Bench, Kind }
 
 const benches = "saw carve drill sand glue paint oil wrap"
@@ -178,14 +179,20 @@ pub data Books {
 }
 
 // Enters a day in the books, and returns the report's table of coins.
-pub fn Books.settle(edit self, diary: Diary, due: [Order]) -> List<Text> {
+pub fn Books.settle(
+  edit self,
+  diary: Diary,
+  orders: [Order],
+  today: Int,
+  fill: Fill,
+) -> List<Text> {
   @shelf += diary.toys.filter(toy => toy.outcome == "good").map(toy => toy.kind)
   var entries = List<(Text, Int)>()
-  for order in due {
-    var sent = 0
-    while sent < order.count and @shelf.find(order.kind) is some(at) {
-      _ = @shelf.remove(at)
-      sent += 1
+  lacks = lacking(@shelf, queued_orders(orders, today, fill))
+  for order in orders.filter(each => each.due == today) {
+    sent = order.count - lacks[order.number]
+    for _ in 0..sent {
+      _ = @shelf.remove(@shelf.find(order.kind) else panic("the toy is there"))
     }
 
     @toys_sent += sent
@@ -219,22 +226,17 @@ fn Books.stock(self) -> Text {
   if counts.is_empty() { "nothing" } else { counts.join(", ") }
 }
 
-// The orders that are known on the morning of `today`. The shelf goes to the earliest first.
-pub fn Books.order_book(self, orders: [Order], today: Int) -> List<Text> {
+// The orders that are known on the morning of `today`.
+pub fn Books.order_book(self, orders: [Order], today: Int, fill: Fill) -> List<Text> {
   var lines: List<Text> = [
     "Orders (paid by the toy, and the bonus is for a whole order on its day)",
     "# due for order to make pays bonus",
   ]
-  var wanted = Map<Kind, Int>()
-  for day in today..=today + 2 {
-    for order in orders.filter(each => each.due == day) {
-      edit so_far = wanted.get_or_insert(order.kind, 0)
-      so_far += order.count
-      to_make = (so_far - @shelf.count(toy => toy == order.kind)).clamp(0, order.count)
-      due = if day == today { "tonight" } else { "day {day}" }
-      terms = "{cell(to_make)} {order.count * order.kind.price} {order.bonus}"
-      lines.push("{order.number} {due} {order.customer} {order.count} {order.kind.name}s {terms}")
-    }
+  lacks = lacking(@shelf, queued_orders(orders, today, fill))
+  for order in open_orders(orders, today) {
+    due = if order.due == today { "tonight" } else { "day {order.due}" }
+    terms = "{cell(lacks[order.number])} {order.count * order.kind.price} {order.bonus}"
+    lines.push("{order.number} {due} {order.customer} {order.count} {order.kind.name}s {terms}")
   }
 
   lines + ["On the shelf: {@stock()}"]

@@ -103,7 +103,7 @@ fn Game.show(self, screen: Screen) -> Text {
     :plan => screens.show_plan(@plan)
     :orders => {
       @check_open()
-      screens.show_orders(@season)
+      screens.show_orders(@season, @plan)
     }
     :crew => screens.show_crew(@season.crew)
     :toys => screens.show_toys()

@@ -76,6 +76,12 @@ test "only open orders can be listed, and each drops off once it has gone out" {
 
 fn Game.type_in(edit self, plan: Plan) {
   _ = @say("lineup " + plan.lineup.map(person => person.name).join(" "))
+  _ = @say(match plan.fill {
+    :all => "fill all"
+    :only([]) => "fill none"
+    :only(numbers) => "fill " + numbers.map(number => "{number}").join(" ")
+  })
+
   _ = @say("mix " + Kind.all.map(kind => "{plan.mix[Int(kind)]} {kind.name}").join(" "))
   benches = plan.inspections.map(bench => bench.name).join(" ")
   _ = @say("inspect " + if benches.is_empty() { "none" } else { benches })
@@ -117,8 +123,9 @@ fn expect_the_truth(seed: Int, plans: [Plan]) {
   var books = expected.Books {}
   for index, plan in plans {
     day = index + 1
-    expect squeezed(game.say("orders")) == books.order_book(orders, day)
+    expect squeezed(game.say("orders")) == books.order_book(orders, day, game.plan.fill)
     game.type_in(plan)
+    expect squeezed(game.say("orders")) == books.order_book(orders, day, plan.fill)
     printed = game.say("run")
     diary = model.work_a_shift(plan, edit crew, edit luck)
 
@@ -126,8 +133,7 @@ fn expect_the_truth(seed: Int, plans: [Plan]) {
     expect printed.starts_with(report)
     (tables, remarks) = report.cut_text("Marta says")
     expect squeezed(tables)
-      == expected.shift_report(diary, day)
-        + books.settle(diary, orders.filter(order => order.due == day))
+      == expected.shift_report(diary, day) + books.settle(diary, orders, day, plan.fill)
     for remark in squeezed(remarks else "") {
       expect expected.is_true_remark(diary, remark) and expected.is_news(diary, remark)
     }
@@ -156,7 +162,7 @@ test "what's printed about a shift is what happened, whatever the plans and the 
   second: Choices,
 ) {
   set_time_limit(120s)
-  expect_the_truth(seed, [first.plan(), second.plan()])
+  expect_the_truth(seed, [first.plan(), second.plan(day: 2)])
 }
 
 test "the same goes for a whole season, with a new lineup and new inspections each day" {
@@ -169,6 +175,22 @@ test "the same goes for a whole season, with a new lineup and new inspections ea
     Plan { lineup: [:cleo, :dev, :bo], mix: [999, 1, 999, 1], inspections: [:carve, :oil] },
     Plan { lineup: [:dev, :effie, :cleo, :bo], mix: [1, 2, 3, 4], inspections: [:sand] },
   ])
+}
+
+test "the same goes for a whole season with a new list each day" {
+  fills: List<Fill> = [
+    :only([5, 6]),
+    :only([8, 7, 6, 5, 4, 3]),
+    :only([]),
+    :all,
+    :only([14, 9]),
+    :only([13]),
+    :all,
+  ]
+  lineup: Lineup = [:dev, :ada, :effie, :cleo, :bo]
+  inspections: List<Bench> = if each(false, true) { [:carve, :oil] } else { [] }
+  plans = fills.map(fill => Plan { lineup, fill, mix: [3, 1, 0, 1], inspections })
+  expect_the_truth(each(1, 7), plans)
 }
 
 test "the same goes for a full line in order of speed, which makes one kind of toy" {

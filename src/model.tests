@@ -3,16 +3,64 @@
 // slips, and the order that kinds are started in, are the game's own, and have their own tests.
 import random
 import ./crew { Person, Worker }
-import ./plan { Lineup, Mix, Plan }
+import ./orders { Order }
+import ./plan { Fill, Lineup, Mix, Plan }
 import ./workshop { Bench, Kind }
 
-// What a test generates. Few lists of people are lineups, so repeats are dropped afterward.
-pub data Choices { first: Person, others: List<Person>, mix: Mix, inspections: List<Bench> }
+type OpenOrder = Int where 0 <= it < 6  // counted from the first that's due tonight
 
-pub fn Choices.plan(self) -> Plan {
+// What a test generates. Few lists of people are lineups, so repeats are dropped afterward, as they
+// are from the list of orders. With no `picks`, it's `fill all`.
+pub data Choices {
+  first: Person,
+  others: List<Person>,
+  picks: List<OpenOrder>?,
+  mix: Mix,
+  inspections: List<Bench>,
+}
+
+fn Choices.fill(self, day: Int) -> Fill {
+  picks = @picks else return :all
+  var numbers = List<Int>()
+  for pick in picks { numbers.push_unique(2 * day - 1 + pick) }
+  :only(numbers)
+}
+
+pub fn Choices.plan(self, day: Int = 1) -> Plan {
   var lineup: List<Person> = [@first]
   for person in @others { lineup.push_unique(person) }
-  Plan { lineup, mix: @mix, inspections: @inspections }
+  Plan { lineup, fill: @fill(day), mix: @mix, inspections: @inspections }
+}
+
+// `all` has the whole season's orders, in each of these.
+pub fn open_orders(all: [Order], today: Int) -> List<Order> {
+  all.filter(order => order.due - today is 0..=2)
+}
+
+pub fn listed_orders(all: [Order], today: Int, fill: Fill) -> List<Order> {
+  match fill {
+    :all => open_orders(all, today)
+    :only(numbers) => numbers.map(number => all[number - 1])
+  }
+}
+
+pub fn queued_orders(all: [Order], today: Int, fill: Fill) -> List<Order> {
+  var queue = listed_orders(all, today, fill)
+  for order in open_orders(all, today) { queue.push_unique(order) }
+  queue
+}
+
+// Gives each toy to the first order that still needs it, and returns how many each order lacks, by
+// its number.
+pub fn lacking(toys: [Kind], queue: [Order]) -> Map<Int, Int> {
+  var lacks: Map<Int, Int> = Map.of(queue, order => (order.number, Int(order.count)))
+  for toy in toys {
+    if queue.first_where(order => order.kind == toy and lacks[order.number] > 0) is some(taker) {
+      lacks[taker.number] -= 1
+    }
+  }
+
+  lacks
 }
 
 pub type Happening = slip | takeover(from: Person, done: Int)

@@ -32,6 +32,8 @@ pub data Delivery { order: Order, sent: Size }
 
 pub fn Delivery.is_complete(self) -> Bool { @sent == @order.count }
 
+pub fn Delivery.shortfall(self) -> Int { @order.count - @sent }
+
 pub fn Delivery.payment(self) -> Int {
   @sent * @order.kind.price + if @is_complete() { @order.bonus } else { 0 }
 }
@@ -69,6 +71,8 @@ pub fn Shelf.count(self, kind: Kind) -> Size { @counts[Int(kind)] }
 
 pub fn Shelf.add(edit self, kind: Kind, count: Size) { @counts[Int(kind)] += count }
 
+pub fn Shelf.remove(edit self, kind: Kind, count: Size) { @counts[Int(kind)] -= count }
+
 // Sends as much of the order as the shelf has.
 pub fn Shelf.deliver(edit self, order: Order) -> Delivery {
   claim result.order == order and result.sent == min(order.count, (old self).count(order.kind))
@@ -77,6 +81,6 @@ pub fn Shelf.deliver(edit self, order: Order) -> Delivery {
   }
 
   sent = min(order.count, @count(order.kind))
-  @counts[Int(order.kind)] -= sent
+  @remove(order.kind, sent)
   Delivery { order, sent }
 }

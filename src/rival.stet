@@ -22,7 +22,7 @@ fn martas_plan(season: Season) -> Plan {
 // She makes tonight's orders, and as much of the later ones as she expects to have time for.
 fn martas_mix(season: Season) -> Mix {
   var shares: [Share; kind_count] = [0; kind_count], minutes_left = expected_minutes(season)
-  for (order, to_make) in season.backlog() {
+  for (order, to_make) in season.backlog(:all) {
     minutes_each = order.kind.total_minutes()
     count = if order.due == season.today() {
       to_make

@@ -48,7 +48,7 @@ pub fn help() -> Text {
 pub fn morning(season: Season, plan: Plan) -> Text {
   paragraphs([
     "=== Day {season.today()} of {day_count}: {season.coins()} coins ===",
-    show_orders(season),
+    show_orders(season, plan),
     show_plan(plan),
   ])
 }
@@ -96,9 +96,9 @@ pub fn inspections_line(plan: Plan) -> Text {
   "Inspect: after " + plan.inspections.map(bench => "{bench.name}").join(", ")
 }
 
-pub fn show_orders(season: Season) -> Text {
+pub fn show_orders(season: Season, plan: Plan) -> Text {
   var rows: List<List<Text>> = [["#", "due", "for", "order", "to make", "pays", "bonus"]]
-  for (order, to_make) in season.backlog() {
+  for (order, to_make) in season.backlog(plan.fill) {
     rows.push([
       "{order.number}",
       if order.due == season.today() { "tonight" } else { "day {order.due}" },

@@ -5,11 +5,13 @@ import random
 import ./crew { Person, Worker, hire, person_count }
 import ./line { Finished, Line }
 import ./orders { Delivery, Order, Shelf, day_count, days_of_notice, draw_orders }
-import ./plan { Plan }
+import ./plan { Fill, Plan }
+import ./queue { Queue, share_for, share_out }
 import ./shift { Shift }
 import ./workshop { Bench, Kind }
 
-pub data Day { number: Int, shift: Shift, deliveries: List<Delivery> }
+// `shares` is how the shelf was shared out along the queue that evening, before anything was sent.
+pub data Day { number: Int, shift: Shift, shares: List<Delivery>, deliveries: List<Delivery> }
 
 pub fn Day.takings(self) -> Int {
   claim result
@@ -105,11 +107,11 @@ pub fn Season.is_open(self, number: Int) -> Bool {
   @open_orders().any(order => order.number == number)
 }
 
-// Each open order, and how many of its toys aren't on the shelf yet. Earlier orders have first
-// call.
-pub fn Season.backlog(self) -> List<(Order, Int)> {
-  var shelf = copy @shelf
-  @open_orders().map(order => (order, order.count - shelf.deliver(order).sent))
+// Each open order by number, and how short it is when the shelf is shared out along the queue.
+pub fn Season.backlog(self, fill: Fill) -> List<(Order, Int)> {
+  open = @open_orders()
+  shares = share_out(@shelf, Queue(open, fill).orders())
+  open.map(order => (order, share_for(order, shares).shortfall()))
 }
 
 // Runs today's shift, shelves the good toys and sends out the orders that are due.
@@ -134,12 +136,11 @@ pub fn Season.work_a_day(edit self, plan: Plan) {
     and day.shift.line.posts.size == plan.lineup.size
     and every place, person in plan.lineup { day.shift.line.posts[place].worker.person == person }
 
-  // An order only goes out short if it has taken the last such toy on the shelf.
-  claim every delivery in @days[@days.size - 1].deliveries {
-    delivery.sent == delivery.order.count or @shelf.count(delivery.order.kind) == 0
-  }
+  // Each order that goes out is sent just its share.
+  claim @days.last() is some(day) and every delivery in day.deliveries { day.shares.has(delivery) }
 
   number = @today()
+  queue = Queue(@open_orders(), plan.fill)
   worked = shift.run(plan, @crew, edit @luck)
 
   // Those on the line are the plan's lineup.
@@ -150,8 +151,10 @@ pub fn Season.work_a_day(edit self, plan: Plan) {
   // Each of them began the shift with yesterday's skill.
   prove every post in worked.line.posts { post.this_morning == @crew[Int(post.worker.person)] }
   keep_skills(edit @crew, worked.line)
-  deliveries = ship(edit @shelf, worked, @orders.filter(order => order.due == number))
-  @days.push(Day { number, shift: worked, deliveries })
+  shelve(edit @shelf, worked)
+  shares = share_out(@shelf, queue.orders())
+  deliveries = ship(edit @shelf, shares, @orders.filter(order => order.due == number))
+  @days.push(Day { number, shift: worked, shares, deliveries })
 }
 
 // Those who were on the line keep what they learned there, and nobody else changes.
@@ -168,20 +171,32 @@ fn keep_skills(edit crew: List<Worker>, line: Line) {
   for post in line.posts { crew[Int(post.worker.person)] = post.worker }
 }
 
-fn ship(edit shelf: Shelf, worked: Shift, due: [Order]) -> List<Delivery> {
-  // Only toys with no defects are shelved, and each of them is sold at most once.
+fn shelve(edit shelf: Shelf, worked: Shift) {
+  // Only toys with no defects are shelved.
   claim every kind: Kind {
-    shelf.count(kind) + sent_of(result, kind) == (old shelf).count(kind) + sound_toys(worked, kind)
-  }
-
-  claim are_for(result, due)
-  claim every delivery in result {
-    delivery.sent == delivery.order.count or shelf.count(delivery.order.kind) == 0
+    shelf.count(kind) == (old shelf).count(kind) + sound_toys(worked, kind)
   }
 
   for kind in Kind.all { shelf.add(kind, worked.count(kind, :good)) }
+}
+
+fn ship(edit shelf: Shelf, shares: [Delivery], due: [Order]) -> List<Delivery> {
+  proved require every share in shares { share.sent <= share.order.count }
+
+  // Each toy is sold at most once.
+  claim every kind: Kind {
+    shelf.count(kind) + sent_of(result, kind) == (old shelf).count(kind)
+  }
+
+  claim are_for(result, due)
+  claim every delivery in result { shares.has(delivery) }
 
   var deliveries = List<Delivery>()
-  for order in due { deliveries.push(shelf.deliver(order)) }
+  for order in due {
+    share = share_for(order, shares)
+    shelf.remove(order.kind, share.sent)
+    deliveries.push(share)
+  }
+
   deliveries
 }

@@ -29,6 +29,18 @@ test "orders come in two days ahead, and each goes out once, on its day" {
   expect season.days.all(day => day.deliveries.all(delivery => delivery.order.due == day.number))
 }
 
+test "tonight's order goes short while toys stay on the shelf for one that's ahead of it" {
+  // Order 1 is for 24 tops tonight, and order 5 for 65 on day 3.
+  var season = Season(1)
+  season.work_a_day(Plan { lineup: [:bo], fill: :only([5]), mix: [1, 0, 0, 0], inspections: [] })
+  made = season.days[0].shift.count(:top, :good)
+  expect made > 0 and season.shelf.count(:top) == made and season.days[0].deliveries[0].sent == 0
+
+  // No toy is tied to order 5, so order 4 can have them instead.
+  expect season.backlog(:only([5]))[1..3].map(row => row.1) == [32, 65 - made]
+  expect season.backlog(:only([]))[1..3].map(row => row.1) == [32 - made, 65]
+}
+
 test "the cash box matches a count made toy by toy" {
   var season = Season(each(1..4)), coins = 0, shelved = List<Kind>()
   while not season.is_over() { season.work_a_day(even_plan([:dev, :effie, :cleo, :bo])) }

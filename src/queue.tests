@@ -1,0 +1,29 @@
+fn order_for(number: Int, count: Size, kind: Kind) -> Order {
+  Order { number, customer: "The Mayor", kind, count, due: 1, bonus: 10 }
+}
+
+fn open_orders() -> List<Order> {
+  [order_for(1, 5, :top), order_for(2, 3, :boat), order_for(3, 4, :top), order_for(4, 2, :top)]
+}
+
+fn numbers(orders: [Order]) -> List<Int> { orders.map(order => order.number) }
+
+fn tops(count: Size) -> Shelf {
+  var shelf = Shelf()
+  shelf.add(:top, count)
+  shelf
+}
+
+test "the listed orders come first, and then the others by number" {
+  queue = Queue(open_orders(), :only([4, 2]))
+  expect numbers(queue.listed) == [4, 2] and numbers(queue.orders()) == [4, 2, 1, 3]
+  expect Queue(open_orders(), :all) == Queue { listed: open_orders(), others: [] }
+  expect Queue(open_orders(), :only([])) == Queue { listed: [], others: open_orders() }
+}
+
+test "each order takes what it needs of its kind from the toys that are left" {
+  orders = Queue(open_orders(), :only([3])).orders()
+  expect share_out(tops(0), orders).map(share => share.sent) == [0, 0, 0, 0]
+  expect share_out(tops(7), orders).map(share => share.sent) == [4, 3, 0, 0]
+  expect share_out(tops(99), orders).map(share => share.sent) == [4, 5, 0, 2]
+}
