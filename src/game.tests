@@ -127,7 +127,8 @@ fn expect_the_truth(seed: Int, plans: [Plan]) {
     game.type_in(plan)
     expect squeezed(game.say("orders")) == books.order_book(orders, day, plan.fill)
     printed = game.say("run")
-    diary = model.work_a_shift(plan, edit crew, edit luck)
+    listed = model.listed_orders(orders, day, plan.fill)
+    diary = model.work_a_shift(plan, listed, books.shelf, edit crew, edit luck)
 
     report = game.say("report")
     expect printed.starts_with(report)

@@ -4,7 +4,7 @@ part clearing
 import random
 import ./crew { Person, Worker }
 import ./toy { Defect, Toy, seconds_to_inspect }
-import ./workshop { Bench, Kind, Work, bench_count }
+import ./workshop { Bench, Kind, Work, bench_count, kind_count }
 
 pub const seconds_between_benches = 10
 
@@ -51,6 +51,7 @@ pub type Line {
   pub readonly started: Size = 0,
   pub readonly finished: List<Finished> = [],
   pub readonly handoffs: List<Handoff> = [],
+  unscrapped: [Size; kind_count] = [0; kind_count],
 }
   // Workers never overtake one another.
   claim every behind in 0..@posts.size, ahead in behind + 1..@posts.size {
@@ -196,6 +197,9 @@ pub fn Line.new(lineup: [Worker], inspections: [Bench]) -> Line {
   Line { posts: lineup.map(worker => Post { worker, this_morning: worker }), inspections }
 }
 
+// How many toys of this kind have been started and not scrapped, whether or not they're finished.
+pub fn Line.unscrapped_count(self, kind: Kind) -> Size { @unscrapped[Int(kind)] }
+
 pub fn Line.is_clear(self) -> Bool { @posts.all(post => post.toy is none) }
 
 // Gives the worker at `place` one second. `next` is the toy to start if they're free to, or none
@@ -338,6 +342,7 @@ fn Line.finish(edit self, place: Size) {
     :good
   }
 
+  if fate == :scrapped { @unscrapped[Int(toy.kind)] -= 1 }
   @finished.push(Finished { toy, fate })
   @posts[place].toy = none
   proof one_post_changed(old @posts, @posts, place)
@@ -367,6 +372,7 @@ fn Line.fetch(edit self, place: Size, second: Int, next: Kind?) -> Activity {
     if @has_toy_at(bench) { return :waiting }
     kind = next else panic("after the bell, a worker at an empty saw is tidying")
     @started += 1
+    @unscrapped[Int(kind)] += 1
     @posts[place].pick_up(Toy(@started, kind))
   }
 

@@ -1,6 +1,6 @@
 // A slow, plain workshop, written from NOTES.md, for tests to compare the game with. It notes each
 // event as it happens, and shares nothing with the line, its toys or the shift. A worker's pace and
-// slips, and the order that kinds are started in, are the game's own, and have their own tests.
+// slips, and the mix's pattern, are the game's own, and have their own tests.
 import random
 import ./crew { Person, Worker }
 import ./orders { Order }
@@ -70,6 +70,7 @@ pub data Event { second: Int, person: Person, bench: Bench, what: Happening }
 
 pub data Piece {
   kind: Kind,
+  started_for: Int?,  // an order's number, or none for the mix
   work: Map<(Person, Bench), Int> = Map(),
   events: List<Event> = [],
   outcome: Text = "",  // good, scrapped or returned
@@ -93,6 +94,8 @@ pub data Glimpse { person: Person, bench: Bench, holds: Int?, doing: Text }
 
 pub data Diary {
   hands: List<Hand>,
+  listed: List<Order>,
+  shelf: List<Kind>,       // this morning's
   toys: List<Piece> = [],  // in the order that they were started
   seconds: Int = 0,
   spent: Map<(Person, Bench, Text), Int> = Map(),
@@ -100,13 +103,21 @@ pub data Diary {
 }
 
 // Works a shift, and leaves `crew` with what they've learned.
-pub fn work_a_shift(plan: Plan, edit crew: List<Worker>, edit luck: random.Rng) -> Diary {
+pub fn work_a_shift(
+  plan: Plan,
+  listed: [Order],
+  shelf: [Kind],
+  edit crew: List<Worker>,
+  edit luck: random.Rng,
+) -> Diary {
   kinds = plan.sequence()
   var diary = Diary {
     hands: plan.lineup.map(person => Hand {
       worker: crew[Int(person)],
       this_morning: crew[Int(person)],
     }),
+    listed,
+    shelf,
   }
 
   while not diary.has_bell_rung() or diary.hands.any(hand => hand.holds is not none) {
@@ -195,6 +206,17 @@ fn Diary.get_on(
   "walking"
 }
 
+fn Diary.next_piece(self, kinds: [Kind]) -> Piece {
+  today = @toys.filter(toy => toy.outcome != "scrapped").map(toy => toy.kind)
+  lacks = lacking(@shelf + today, @listed)
+  if @listed.first_where(order => lacks[order.number] > 0) is some(short) {
+    return Piece { kind: short.kind, started_for: short.number }
+  }
+
+  from_mix = @toys.count(toy => toy.started_for is none)
+  Piece { kind: kinds[from_mix % kinds.size], started_for: none }
+}
+
 fn Diary.look_for_work(edit self, place: Int, kinds: [Kind]) -> Text {
   if @has_bell_rung() and not @hands[..place].any(hand => hand.holds is not none) {
     return "tidying"
@@ -215,7 +237,7 @@ fn Diary.look_for_work(edit self, place: Int, kinds: [Kind]) -> Text {
     @hands[place].walked = 0
   } else if at == 0 {
     if @is_taken(0) { return "waiting" }
-    @toys.push(Piece { kind: kinds[@toys.size % kinds.size] })
+    @toys.push(@next_piece(kinds))
     @hands[place].holds = @toys.size
   } else {
     if is_beside_previous { return "waiting" }

@@ -26,6 +26,18 @@ pub fn share_out(toys: Shelf, orders: [Order]) -> List<Delivery> {
   shares
 }
 
+// Returns the place of the first order that would be short. A shift asks this on every turn, so it
+// builds no list of shares.
+pub fn first_short(toys: Shelf, orders: [Order]) -> Size? {
+  var left = copy toys
+  for place, order in orders {
+    if left.count(order.kind) < order.count { return place }
+    left.remove(order.kind, order.count)
+  }
+
+  none
+}
+
 pub fn share_for(order: Order, shares: [Delivery]) -> Delivery {
   shares.first_where(share => share.order == order) else panic("an open order is in the queue")
 }

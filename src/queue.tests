@@ -27,3 +27,10 @@ test "each order takes what it needs of its kind from the toys that are left" {
   expect share_out(tops(7), orders).map(share => share.sent) == [4, 3, 0, 0]
   expect share_out(tops(99), orders).map(share => share.sent) == [4, 5, 0, 2]
 }
+
+test "the first order that's short is the first that doesn't get all it needs" {
+  orders = Queue(open_orders(), :only([3, 4, 1])).listed
+  expect [0, 3, 4, 5, 6, 10, 11].list().map(count => first_short(tops(count), orders))
+    == [0, 0, 1, 1, 2, 2, none]
+  expect first_short(tops(0), []) is none
+}

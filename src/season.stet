@@ -141,7 +141,7 @@ pub fn Season.work_a_day(edit self, plan: Plan) {
 
   number = @today()
   queue = Queue(@open_orders(), plan.fill)
-  worked = shift.run(plan, @crew, edit @luck)
+  worked = shift.run(plan, @crew, queue.listed, @shelf, edit @luck)
 
   // Those on the line are the plan's lineup.
   prove every person: Person {

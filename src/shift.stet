@@ -2,7 +2,9 @@
 import random
 import ./crew { Person, Worker }
 import ./line { Activity, Fate, Line, are_within_a_bench, effort_left, may_idle, someone_can_act }
+import ./orders { Order, Shelf }
 import ./plan { Plan }
+import ./queue { first_short }
 import ./workshop { Bench, Kind }
 
 pub const opening_hour = 8
@@ -13,6 +15,10 @@ pub data Sighting { person: Person, bench: Bench, toy_number: Int?, activity: Ac
 
 pub type Shift {
   pub readonly line: Line,
+  pub readonly listed: List<Order>,      // the orders to make toys for, most important first
+  pub readonly shelf: Shelf,             // as it was this morning
+  pub readonly started_for: List<Size>,  // each of the listed orders
+  pub readonly started_for_mix: Size = 0,
   pub readonly seconds: Size = 0,
   // This is before the bell if the line was empty when it rang.
   pub readonly last_toy_off: Size = 0,
@@ -21,7 +27,13 @@ pub type Shift {
 }
 
 // `crew` is everyone on the staff, in the order of `Person.all`.
-pub fn run(plan: Plan, crew: [Worker], edit luck: random.Rng) -> Shift {
+pub fn run(
+  plan: Plan,
+  crew: [Worker],
+  listed: [Order],
+  shelf: Shelf,
+  edit luck: random.Rng,
+) -> Shift {
   // The line never jams.
   claim terminates
 
@@ -50,7 +62,13 @@ pub fn run(plan: Plan, crew: [Worker], edit luck: random.Rng) -> Shift {
   }
 
   sequence = plan.sequence()
-  var shift = Shift { line: Line(plan.lineup.map(person => crew[Int(person)]), plan.inspections) }
+  var shift = Shift {
+    line: Line(plan.lineup.map(person => crew[Int(person)]), plan.inspections),
+    listed,
+    shelf,
+    started_for: List.filled(listed.size, 0),
+  }
+
   while shift.seconds < seconds_until_bell or not shift.line.is_clear() {
     decreases (max(seconds_until_bell - shift.seconds, 0), effort_left(shift.line.posts))
 
@@ -93,19 +111,41 @@ fn Shift.tick(edit self, sequence: [Kind], edit luck: random.Rng) {
           and @seconds < seconds_until_bell
           and (old @line).is_clear()))
 
-    next = if @seconds < seconds_until_bell {
-      sequence[@line.started % sequence.size]
-    } else {
-      none
-    }
-
-    activities[place] = @line.turn(place, @seconds, next, edit luck)
+    activities[place] = @turn(place, sequence, edit luck)
   }
 
   proof someone_can_act(old @line.posts)
   @record(activities)
   @seconds += 1
   if @line.finished.size > finished_before { @last_toy_off = @seconds }
+}
+
+// Gives the worker at `place` one second. The toy to start is chosen afresh for each of them, since
+// someone further on may have scrapped one in this same second.
+fn Shift.turn(edit self, place: Size, sequence: [Kind], edit luck: random.Rng) -> Activity {
+  short = first_short(@toys_that_count(), @listed)
+  next: Kind? = if @seconds >= seconds_until_bell {
+    none
+  } else if short is some(at) {
+    @listed[at].kind
+  } else {
+    sequence[@started_for_mix % sequence.size]
+  }
+
+  started_before = @line.started
+  activity = @line.turn(place, @seconds, next, edit luck)
+  if @line.started > started_before {
+    if short is some(at) { @started_for[at] += 1 } else { @started_for_mix += 1 }
+  }
+
+  activity
+}
+
+// The morning's shelf, and every toy started today that hasn't been scrapped.
+fn Shift.toys_that_count(self) -> Shelf {
+  var toys = copy @shelf
+  for kind in Kind.all { toys.add(kind, @line.unscrapped_count(kind)) }
+  toys
 }
 
 fn Shift.record(edit self, activities: [Activity]) {

@@ -1,5 +1,6 @@
 import ./crew { hire }
 import ./model
+import ./orders { draw_orders }
 import ./plan { Mix }
 
 expect clock(0) == "08:00" and clock(3959) == "09:05" and clock(seconds_until_bell) == "16:00"
@@ -7,7 +8,7 @@ expect clock(0) == "08:00" and clock(3959) == "09:05" and clock(seconds_until_be
 fn run_novices(lineup: List<Person>) -> Shift {
   var luck = random.new(1)
   plan = Plan { lineup, mix: [1, 1, 1, 1], inspections: [] }
-  run(plan, Person.all.map(person => Worker(person)), edit luck)
+  run(plan, Person.all.map(person => Worker(person)), [], Shelf(), edit luck)
 }
 
 test "slowest first makes more toys, with less waiting, than quickest first" {
@@ -35,7 +36,7 @@ test "any plan's shift ends, with every toy and every second accounted for" (
   var luck = random.new(seed), lineup: List<Person> = [first]
   for person in others { lineup.push_unique(person) }
   staff = hire(edit luck)
-  shift = run(Plan { lineup, mix, inspections }, staff, edit luck)
+  shift = run(Plan { lineup, mix, inspections }, staff, [], Shelf(), edit luck)
   toys = shift.line.finished.map(done => done.toy)
 
   expect seconds_until_bell <= shift.seconds < seconds_until_bell + 4 * 3600
@@ -60,10 +61,17 @@ test "any plan's shift ends, with every toy and every second accounted for" (
   }
 }
 
-fn expect_model_agrees(seed: Int, plan: Plan) {
-  var luck = random.new(seed), crew = hire(edit luck), same_luck = copy luck
-  shift = run(plan, crew, edit luck)
-  diary = model.work_a_shift(plan, edit crew, edit same_luck)
+fn expect_model_agrees(seed: Int, plan: Plan, shelved: [Kind] = []) {
+  var luck = random.new(seed), crew = hire(edit luck), shelf = Shelf()
+  listed = model.listed_orders(draw_orders(edit luck), 1, plan.fill)
+  for kind in shelved { shelf.add(kind, 1) }
+  var same_luck = copy luck
+  shift = run(plan, crew, listed, shelf, edit luck)
+  diary = model.work_a_shift(plan, listed, shelved, edit crew, edit same_luck)
+
+  expect shift.started_for_mix == diary.toys.count(toy => toy.started_for is none)
+  expect shift.started_for
+    == listed.map(order => diary.toys.count(toy => toy.started_for == order.number))
 
   expect shift.seconds == diary.seconds and shift.line.finished.size == diary.toys.size
   expect shift.line.posts.map(post => post.worker) == diary.hands.map(hand => hand.worker)
@@ -84,9 +92,13 @@ fn expect_model_agrees(seed: Int, plan: Plan) {
   }
 }
 
-test "any shift goes just as it does in a plain model" (seed: u32, choices: model.Choices) {
+test "any shift goes just as it does in a plain model" (
+  seed: u32,
+  choices: model.Choices,
+  shelved: List<Kind>,
+) {
   set_time_limit(120s)
-  expect_model_agrees(seed, choices.plan())
+  expect_model_agrees(seed, choices.plan(), shelved)
 }
 
 test "so does a full line, in order of speed or against it, with no inspections or all of them" {
@@ -94,4 +106,31 @@ test "so does a full line, in order of speed or against it, with no inspections 
   lineup = each(rising, rising.reversed())
   inspections = if each(false, true) { Bench.all.list() } else { [] }
   expect_model_agrees(1, Plan { lineup, mix: [3, 1, 1, 2], inspections })
+}
+
+// Careless Bo works alone, with an order for 12 tops, and a mix of boats and horses.
+fn make_tops(inspections: List<Bench>, on_shelf: Size = 0) -> Shift {
+  var luck = random.new(3), shelf = Shelf()
+  shelf.add(:top, on_shelf)
+  order = Order { number: 1, customer: "The Mayor", kind: :top, count: 12, due: 1, bonus: 10 }
+  plan = Plan { lineup: [:bo], mix: [0, 1, 1, 0], inspections }
+  run(plan, Person.all.map(person => Worker(person)), [order], shelf, edit luck)
+}
+
+test "a scrapped toy is replaced, and the mix's pattern waits until it's used" {
+  shift = make_tops([:wrap])
+  scrapped = shift.count(:top, :scrapped)
+  expect scrapped > 0 and shift.count(:top, :good) == 12 and shift.started_for == [12 + scrapped]
+  expect shift.line.finished[12 + scrapped..].first_items(3).map(done => done.toy.kind)
+    == [:boat, :horse, :boat]
+}
+
+test "a faulty toy that no inspection catches isn't replaced" {
+  shift = make_tops([])
+  expect shift.count(:top, :returned) > 0 and shift.started_for == [12]
+}
+
+test "toys on the shelf don't have to be made" {
+  expect make_tops([], on_shelf: 11).started_for == [1]
+  expect make_tops([], on_shelf: each(12, 13)).started_for == [0]
 }
