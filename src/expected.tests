@@ -78,7 +78,7 @@ fn told(event: Event, toy: Piece) -> Text {
   "{event.person.title} took over from {giver.title} at {event.bench.name}, {progress}"
 }
 
-// All of the report that comes before the coins.
+// All of the report that doesn't depend on the shelf.
 pub fn shift_report(diary: Diary, day: Int) -> List<Text> {
   last_off = diary.toys.filter_map(toy => toy.came_off?.0).max() else panic("a toy was made")
   ["--- Report on day {day}: the last toy came off at {time_of(last_off + 1)} ---"]
@@ -161,6 +161,19 @@ fn defect_table(diary: Diary) -> List<Text> {
   )
 }
 
+fn purpose_table(diary: Diary, lacks: Map<Int, Int>) -> List<Text> {
+  if diary.listed.is_empty() { return [] }
+
+  rows = diary.listed.map(order => {
+    started = diary.toys.count(toy => toy.started_for == order.number)
+    "Order {order.number}, {order.customer} {cell(started)} {cell(lacks[order.number])}"
+  })
+
+  ["Toys started, by what they were for", "started short"]
+    + rows
+    + ["The mix {cell(diary.toys.count(toy => toy.started_for is none))} ."]
+}
+
 // Counts one worker's events at each bench.
 fn tally(events: [Event], hand: Hand) -> Text {
   by_bench(
@@ -178,7 +191,7 @@ pub data Books {
   orders_filled: Int = 0,
 }
 
-// Enters a day in the books, and returns the report's table of coins.
+// Enters a day in the books, and returns the rest of the report's tables.
 pub fn Books.settle(
   edit self,
   diary: Diary,
@@ -214,7 +227,10 @@ pub fn Books.settle(
 
   profit = entries.sum(entry => entry.1)
   @coins += profit
-  ["Coins"] + entries.map(((what, coins)) => "{what} {coins}") + ["The day's profit {profit}"]
+  purpose_table(diary, lacks)
+    + ["Coins"]
+    + entries.map(((what, coins)) => "{what} {coins}")
+    + ["The day's profit {profit}"]
 }
 
 fn Books.stock(self) -> Text {

@@ -74,6 +74,16 @@ test "only open orders can be listed, and each drops off once it has gone out" {
   expect game.say("fill all") == "Fill: all" and game.say("run").contains("Fill: all\n")
 }
 
+test "changing the list doesn't change the last report" {
+  var game = Game(1)
+  _ = game.say("fill 4 2")
+  _ = game.say("run")
+  report = game.say("report")
+  expect report.contains("Order 4, The Children's Ward")
+  expect game.say(each("fill none", "fill all", "fill 5 4")).starts_with("Fill:")
+  expect game.say("report") == report
+}
+
 fn Game.type_in(edit self, plan: Plan) {
   _ = @say("lineup " + plan.lineup.map(person => person.name).join(" "))
   _ = @say(match plan.fill {

@@ -3,6 +3,7 @@ import ./advice
 import ./layout { bench_heading, bench_row, columns, indented, or_dot, paragraphs }
 import ./line { Activity, Fate, Post }
 import ./orders { Delivery }
+import ./queue { share_for }
 import ./season { Day }
 import ./shift { Shift, clock, to_minutes }
 import ./workshop { Bench, Kind }
@@ -15,6 +16,7 @@ pub fn show_day(day: Day) -> Text {
     learning(day.shift),
     defects(day.shift),
     output(day.shift),
+    purposes(day),
     accounts(day),
     remarks(day.shift),
   ])
@@ -95,6 +97,22 @@ fn output(shift: Shift) -> Text {
   }
 
   "Toys\n" + columns(rows)
+}
+
+fn purposes(day: Day) -> Text {
+  if day.shift.listed.is_empty() { return "" }
+
+  var rows: List<List<Text>> = [["", "started", "short"]]
+  for place, order in day.shift.listed {
+    rows.push([
+      "Order {order.number}, {order.customer}",
+      or_dot(day.shift.started_for[place]),
+      or_dot(share_for(order, day.shares).shortfall()),
+    ])
+  }
+
+  rows.push(["The mix", or_dot(day.shift.started_for_mix), "."])
+  "Toys started, by what they were for\n" + columns(rows)
 }
 
 fn accounts(day: Day) -> Text {
