@@ -2,7 +2,7 @@
 import ./commands { Command, Refusal, Screen }
 import ./crew { Person }
 import ./layout { paragraphs }
-import ./plan { Plan }
+import ./plan { Plan, opening_mix }
 import ./replay
 import ./report
 import ./rival
@@ -15,7 +15,7 @@ pub type Game {
   seed: Int,
   season: Season,
   martas_coins: Int,
-  plan: Plan = Plan { lineup: Person.all.list(), mix: [1, 1, 1, 1], inspections: [] },
+  plan: Plan = Plan { lineup: Person.all.list(), mix: opening_mix, inspections: [] },
   pub readonly has_quit: Bool = false,
 }
 

@@ -84,6 +84,13 @@ test "changing the list doesn't change the last report" {
   expect game.say("report") == report
 }
 
+test "a player who copies Marta ties with her" {
+  var game = Game(each(1..4))
+  for line in ["lineup dev ada effie cleo bo", "inspect wrap", "fill all"] { _ = game.say(line) }
+  for _ in 0..7 { _ = game.say("run") }
+  expect game.season.coins() == game.martas_coins
+}
+
 fn Game.type_in(edit self, plan: Plan) {
   _ = @say("lineup " + plan.lineup.map(person => person.name).join(" "))
   _ = @say(match plan.fill {

@@ -15,13 +15,15 @@ pub type Share = Int where 0 <= it <= max_share
 // Each kind's share of the toys that are started, in the order of `Kind.all`.
 pub type Mix = [Share; kind_count] where it.any(share => share > 0)
 
+pub const opening_mix: Mix = [1, 1, 1, 1]
+
 // The orders to work on: every open one, or those with these numbers, most important first.
 pub type Fill = all | only(numbers: List<Int>)
 
 pub data Plan { lineup: Lineup, fill: Fill = :only([]), mix: Mix, inspections: List<Bench> }
 
-// Returns the order that toys are started in, over and over. Each kind is spread evenly through it,
-// so that a shift that ends partway through still has about the right proportions.
+// Returns the order that the mix's toys are started in, over and over. Each kind is spread evenly
+// through it, so that a shift that ends partway through still has about the right proportions.
 pub fn Plan.sequence(self) -> List<Kind> {
   var slots = List<(F64, Kind)>()
   for kind in Kind.all {

@@ -4,7 +4,7 @@ expect [499, 500, 799, 800, 1000, 1001].list().map(coins => judge(coins, 1000))
 const seeds = [1, 2, 3, 4]
 
 // Plays each season as Marta would, apart from one change to each plan, and adds up the coins. In a
-// single season a poor habit can get lucky, as an even mix does with seed 1.
+// single season a poor habit can get lucky.
 fn coins_with(change: fn(Plan) -> Plan) -> Int {
   seeds.sum(seed => {
     var season = Season(seed)
@@ -16,7 +16,7 @@ fn coins_with(change: fn(Plan) -> Plan) -> Int {
 test "each of the player's three choices is worth getting right, and Marta can be beaten" {
   martas = seeds.sum(seed => martas_coins(seed))
   expect coins_with(plan => Plan { ..plan, lineup: plan.lineup.reversed() }) < martas
-  expect coins_with(plan => Plan { ..plan, mix: [1, 1, 1, 1] }) < martas
+  expect coins_with(plan => Plan { ..plan, fill: :only([]) }) < martas
   expect coins_with(plan => Plan { ..plan, inspections: [] }) < martas
-  expect coins_with(plan => Plan { ..plan, inspections: [:oil] }) > martas
+  expect coins_with(plan => Plan { ..plan, lineup: [:ada, :effie, :cleo, :bo] }) > martas
 }
