@@ -26,7 +26,7 @@ pub fn share_out(toys: Shelf, orders: [Order]) -> List<Delivery> {
   shares
 }
 
-// Returns the place of the first order that would be short. A shift asks this on every turn, so it
+// Returns the place of the first order that would be short. A shift asks this every second, so it
 // builds no list of shares.
 pub fn first_short(toys: Shelf, orders: [Order]) -> Size? {
   var left = copy toys

@@ -123,10 +123,11 @@ fn Shift.tick(edit self, sequence: [Kind], edit luck: random.Rng) {
 // Gives the worker at `place` one second. The toy to start is chosen afresh for each of them, since
 // someone further on may have scrapped one in this same second.
 fn Shift.turn(edit self, place: Size, sequence: [Kind], edit luck: random.Rng) -> Activity {
+  may_start = @seconds < seconds_until_bell and @line.posts[place].toy is none
+  if not may_start { return @line.turn(place, @seconds, none, edit luck) }
+
   short = first_short(@toys_that_count(), @listed)
-  next: Kind? = if @seconds >= seconds_until_bell {
-    none
-  } else if short is some(at) {
+  next = if short is some(at) {
     @listed[at].kind
   } else {
     sequence[@started_for_mix % sequence.size]
