@@ -12,8 +12,9 @@ Each worker carries a toy from bench to bench. Whoever finishes one walks back a
 Without `--seed`, you get a new season. Type one command to a line:
 
     lineup dev ada effie cleo bo
-    mix 24 tops 19 horses
-    inspect sand
+    fill 2 1
+    mix 3 tops 1 train
+    inspect wrap
     run
     defects
     card 4
@@ -23,7 +24,8 @@ Without `--seed`, you get a new season. Type one command to a line:
 | Command | What it does |
 |-|-|
 | `lineup` | Chooses who works, from the saw end. The rest stay home unpaid. |
-| `mix` | Chooses which toys to start, in proportion. |
+| `fill` | Lists the orders to make toys for, most important first, or `all` or `none`. They have first call on the shelf too. |
+| `mix` | Chooses which toys to start when no listed order is short, in proportion. |
 | `inspect` | Chooses the steps after which toys are checked, or `none`. |
 | `run` | Works the shift, sends out the day's orders and prints the report. |
 | `plan`, `orders`, `crew`, `toys`, `help` | Show what you have to work with. |

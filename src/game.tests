@@ -91,6 +91,12 @@ test "a player who copies Marta ties with her" {
   expect game.season.coins() == game.martas_coins
 }
 
+test "the welcome and the help explain fill" {
+  var game = Game(1)
+  expect game.opening().contains("\nTo make toys for the orders, soonest first, type: fill all\n\n")
+  expect game.say("help").contains(each("fill 3 1 4", "fill none", "too late to be replaced"))
+}
+
 fn Game.type_in(edit self, plan: Plan) {
   _ = @say("lineup " + plan.lineup.map(person => person.name).join(" "))
   _ = @say(match plan.fill {

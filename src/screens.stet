@@ -20,6 +20,7 @@ pub fn welcome(seed: Int, martas_coins: Int) -> Text {
 
     Marta, who ran the place last year, would clear {martas_coins} coins. Can you beat her?
     Set the lineup, the mix and where to inspect, then run. Type help to see how.
+    To make toys for the orders, soonest first, type: fill all
     """
 }
 
@@ -27,7 +28,8 @@ pub fn help() -> Text {
   """
     Plan the shift (the plan stands until you change it, and names can be shortened)
       lineup dev ada cleo   who works, from the saw end; the rest stay home unpaid
-      mix 3 tops 1 train    which toys to start, and in what proportions
+      fill 3 1 4            the orders to work on, most important first, or: fill all, fill none
+      mix 3 tops 1 train    which toys to start when no listed order is short, in proportion
       inspect sand wrap     check each toy after these steps, or: inspect none
       run                   work the shift, and send out the day's orders
 
@@ -42,6 +44,11 @@ pub fn help() -> Text {
 
     An inspection takes {seconds_to_inspect} seconds, finds every defect made so far, and scraps the
     toy if it has any. A faulty toy that gets out comes back, and costs an apology.
+
+    Toys go to the listed orders first, and then to the others by number, so tonight's
+    order can go short for a later one that's ahead of it. Each toy is started for the
+    first listed order that's short. A scrapped toy is replaced until the bell, but
+    returned toys come back in the evening, too late to be replaced.
     """
 }
 
