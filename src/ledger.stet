@@ -13,10 +13,6 @@ spec fn are_for(deliveries: [Delivery], orders: [Order]) -> Bool {
   }
 }
 
-spec fn sent_of(deliveries: [Delivery], kind: Kind) -> Int {
-  deliveries.sum(delivery => if delivery.order.kind == kind { delivery.sent } else { 0 })
-}
-
 spec fn at_list_price(count: fn(Kind) -> Int) -> Int {
   Kind.all.sum(kind => count(kind) * kind.price)
 }

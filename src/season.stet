@@ -6,7 +6,7 @@ import ./crew { Person, Worker, hire, person_count }
 import ./line { Finished, Line }
 import ./orders { Delivery, Order, Shelf, day_count, days_of_notice, draw_orders }
 import ./plan { Fill, Plan }
-import ./queue { Queue, share_for, share_out }
+import ./queue { Queue, is_shared_out, nobody_jumps_the_queue, sent_of, share_for, share_out }
 import ./shift { Shift }
 import ./workshop { Bench, Kind }
 
@@ -135,6 +135,15 @@ pub fn Season.work_a_day(edit self, plan: Plan) {
     and day.shift.line.inspections == plan.inspections
     and day.shift.line.posts.size == plan.lineup.size
     and every place, person in plan.lineup { day.shift.line.posts[place].worker.person == person }
+
+  // In the evening, the shelf and the day's good toys are shared out along the player's queue.
+  claim @days.last() is some(day)
+    and is_shared_out(
+      day.shares,
+      Queue((old self).open_orders(), plan.fill).orders(),
+      kind => (old @shelf).count(kind) + sound_toys(day.shift, kind),
+    )
+    and nobody_jumps_the_queue(day.shares)
 
   // Each order that goes out is sent just its share.
   claim @days.last() is some(day) and every delivery in day.deliveries { day.shares.has(delivery) }
