@@ -69,6 +69,10 @@ pub type Line {
   claim every number: Int {
     toys_numbered(@posts, @finished, number) == if 1 <= number <= @started { 1 } else { 0 }
   }
+  // A toy counts from when it's started until the moment that it's scrapped.
+  claim every kind: Kind {
+    @unscrapped[Int(kind)] == unscrapped_toys(@posts, @finished, kind)
+  }
   // Nobody stands in two places.
   claim every behind in 0..@posts.size, ahead in behind + 1..@posts.size {
     @posts[behind].worker.person != @posts[ahead].worker.person
@@ -123,6 +127,11 @@ pub spec fn are_within_a_bench(before: [Post], after: [Post]) -> Bool {
 spec fn toys_numbered(posts: [Post], finished: [Finished], number: Int) -> Int {
   posts.count(post => post.toy is some(held) and held.number == number)
     + finished.count(done => done.toy.number == number)
+}
+
+pub spec fn unscrapped_toys(posts: [Post], finished: [Finished], kind: Kind) -> Int {
+  posts.count(post => post.toy is some(held) and held.kind == kind)
+    + finished.count(done => done.toy.kind == kind and done.fate != :scrapped)
 }
 
 spec fn work_on_cards(posts: [Post], finished: [Finished], person: Person, step: Bench) -> Int {

@@ -136,6 +136,11 @@ pub fn Season.work_a_day(edit self, plan: Plan) {
     and day.shift.line.posts.size == plan.lineup.size
     and every place, person in plan.lineup { day.shift.line.posts[place].worker.person == person }
 
+  // Its toys are chosen by the player's list and the morning's shelf.
+  claim @days.last() is some(day)
+    and day.shift.listed == Queue((old self).open_orders(), plan.fill).listed
+    and day.shift.shelf == old @shelf
+
   // In the evening, the shelf and the day's good toys are shared out along the player's queue.
   claim @days.last() is some(day)
     and is_shared_out(

@@ -1,10 +1,12 @@
 // Runs the line for a whole shift, and records where the time went.
 import random
 import ./crew { Person, Worker }
-import ./line { Activity, Fate, Line, are_within_a_bench, effort_left, may_idle, someone_can_act }
+import ./line {
+  Activity, Fate, Line, are_within_a_bench, effort_left, may_idle, someone_can_act, unscrapped_toys,
+}
 import ./orders { Order, Shelf }
 import ./plan { Plan }
-import ./queue { first_short }
+import ./queue { first_short, is_first_short }
 import ./workshop { Bench, Kind }
 
 pub const opening_hour = 8
@@ -25,6 +27,9 @@ pub type Shift {
   pub readonly snapshots: List<List<Sighting>> = [],  // one a minute, each in the lineup's order
   seconds_spent: Map<(Person, Bench, Activity), Int> = Map(),
 }
+  // Each toy was started for one order, or for the mix.
+  claim @started_for.size == @listed.size and @started_for.sum() + @started_for_mix == @line.started
+  claim every method { @listed == old @listed and @shelf == old @shelf }
 
 // `crew` is everyone on the staff, in the order of `Person.all`.
 pub fn run(
@@ -48,6 +53,10 @@ pub fn run(
 
   // The inspections are the ones that the player chose.
   claim result.line.inspections == plan.inspections
+
+  // Every toy is chosen by `Shift.turn`, from this list and this shelf.
+  claim never uses Line.turn except [Shift.turn]
+  claim result.listed == listed and result.shelf == shelf
 
   // What each worker learns is exactly their work on the toys that came off.
   claim every post in result.line.posts, step: Bench {
@@ -123,16 +132,21 @@ fn Shift.tick(edit self, sequence: [Kind], edit luck: random.Rng) {
 // Gives the worker at `place` one second. The toy to start is chosen afresh for each of them, since
 // someone further on may have scrapped one in this same second.
 fn Shift.turn(edit self, place: Size, sequence: [Kind], edit luck: random.Rng) -> Activity {
+  // A toy that's started is the one that was next, and is put down to its order, or to the mix.
+  claim if @line.started > old @line.started {
+    (kind, short) = (old self).next_toy(sequence)
+    @line.posts[place].toy is some(toy)
+      and toy.kind == kind
+      and @started_for_mix == old @started_for_mix + Int(short is none)
+      and every at, count in @started_for { count == (old @started_for)[at] + Int(short == at) }
+  } else {
+    @started_for == old @started_for and @started_for_mix == old @started_for_mix
+  }
+
   may_start = @seconds < seconds_until_bell and @line.posts[place].toy is none
   if not may_start { return @line.turn(place, @seconds, none, edit luck) }
 
-  short = first_short(@toys_that_count(), @listed)
-  next = if short is some(at) {
-    @listed[at].kind
-  } else {
-    sequence[@started_for_mix % sequence.size]
-  }
-
+  (next, short) = @next_toy(sequence)
   started_before = @line.started
   activity = @line.turn(place, @seconds, next, edit luck)
   if @line.started > started_before {
@@ -142,11 +156,56 @@ fn Shift.turn(edit self, place: Size, sequence: [Kind], edit luck: random.Rng) -
   activity
 }
 
-// The morning's shelf, and every toy started today that hasn't been scrapped.
-fn Shift.toys_that_count(self) -> Shelf {
+// Returns the kind of toy to start, and its order's place in the list, or none if it's for the mix.
+fn Shift.next_toy(self, sequence: [Kind]) -> (Kind, Size?) {
+  // It's for the first listed order that's short, and for the mix only if none is.
+  claim is_first_short(
+    result.1,
+    @listed,
+    kind => @shelf.count(kind) + unscrapped_toys(@line.posts, @line.finished, kind),
+  )
+  claim result.0
+    == if result.1 is some(at) {
+      @listed[at].kind
+    } else {
+      sequence[@started_for_mix % sequence.size]
+    }
+
   var toys = copy @shelf
   for kind in Kind.all { toys.add(kind, @line.unscrapped_count(kind)) }
-  toys
+  short = first_short(toys, @listed) else return (sequence[@started_for_mix % sequence.size], none)
+  (@listed[short].kind, short)
+}
+
+// Two shifts start the same toy next if they've made and scrapped the same kinds, whatever defects
+// their other toys have, and whether those turn out good or are returned.
+pub proof fn hidden_defects_are_ignored(one: Shift, other: Shift, sequence: [Kind]) {
+  require sequence.size > 0
+  require one.listed == other.listed and one.shelf == other.shelf
+  require one.started_for_mix == other.started_for_mix
+  require one.line.posts.map(post => post.toy?.kind) == other.line.posts.map(post => post.toy?.kind)
+  require one.line.finished.map(done => (done.toy.kind, done.fate == :scrapped))
+    == other.line.finished.map(done => (done.toy.kind, done.fate == :scrapped))
+
+  claim one.next_toy(sequence) == other.next_toy(sequence)
+
+  prove every kind: Kind {
+    unscrapped_toys(one.line.posts, one.line.finished, kind)
+      == unscrapped_toys(other.line.posts, other.line.finished, kind)
+  } by {
+    prove one.line.posts.count(post => post.toy is some(held) and held.kind == kind)
+      == one.line.posts.map(post => post.toy?.kind).count(held => held == kind)
+    prove other.line.posts.count(post => post.toy is some(held) and held.kind == kind)
+      == other.line.posts.map(post => post.toy?.kind).count(held => held == kind)
+    prove one.line.finished.count(done => done.toy.kind == kind and done.fate != :scrapped)
+      == one.line.finished
+        .map(done => (done.toy.kind, done.fate == :scrapped))
+        .count(seen => seen == (kind, false))
+    prove other.line.finished.count(done => done.toy.kind == kind and done.fate != :scrapped)
+      == other.line.finished
+        .map(done => (done.toy.kind, done.fate == :scrapped))
+        .count(seen => seen == (kind, false))
+  }
 }
 
 fn Shift.record(edit self, activities: [Activity]) {
