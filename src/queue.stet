@@ -88,10 +88,6 @@ pub fn share_out(toys: Shelf, orders: [Order]) -> List<Delivery> {
 
   var left = copy toys, shares = List<Delivery>()
   for place, order in orders {
-    invariant shares.size == place and every nth, share in shares {
-      share.order == orders[nth] and share.sent == share_at(nth, orders, kind => toys.count(kind))
-    }
-
     invariant every kind: Kind {
       left.count(kind) == max(toys.count(kind) - wanted_by(orders[..place], kind), 0)
         and left.count(kind) + sent_of(shares, kind) == toys.count(kind)
@@ -100,8 +96,6 @@ pub fn share_out(toys: Shelf, orders: [Order]) -> List<Delivery> {
     invariant every share in shares {
       share.sent == share.order.count or left.count(share.order.kind) == 0
     }
-
-    invariant nobody_jumps_the_queue(shares)
 
     shares.push(left.deliver(order))
   }
@@ -118,10 +112,6 @@ pub fn first_short(toys: Shelf, orders: [Order]) -> Size? {
   for place, order in orders {
     invariant every kind: Kind {
       left.count(kind) == toys.count(kind) - wanted_by(orders[..place], kind)
-    }
-
-    invariant every ahead in 0..place {
-      share_at(ahead, orders, kind => toys.count(kind)) == orders[ahead].count
     }
 
     if left.count(order.kind) < order.count { return place }

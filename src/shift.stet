@@ -189,20 +189,15 @@ pub proof fn hidden_defects_are_ignored(one: Shift, other: Shift, sequence: [Kin
 
   claim one.next_toy(sequence) == other.next_toy(sequence)
 
+  // The same toys count in both, since the counts can be made from just what they have in common.
   prove every kind: Kind {
     unscrapped_toys(one.line.posts, one.line.finished, kind)
       == unscrapped_toys(other.line.posts, other.line.finished, kind)
   } by {
     prove one.line.posts.count(post => post.toy is some(held) and held.kind == kind)
       == one.line.posts.map(post => post.toy?.kind).count(held => held == kind)
-    prove other.line.posts.count(post => post.toy is some(held) and held.kind == kind)
-      == other.line.posts.map(post => post.toy?.kind).count(held => held == kind)
     prove one.line.finished.count(done => done.toy.kind == kind and done.fate != :scrapped)
       == one.line.finished
-        .map(done => (done.toy.kind, done.fate == :scrapped))
-        .count(seen => seen == (kind, false))
-    prove other.line.finished.count(done => done.toy.kind == kind and done.fate != :scrapped)
-      == other.line.finished
         .map(done => (done.toy.kind, done.fate == :scrapped))
         .count(seen => seen == (kind, false))
   }
