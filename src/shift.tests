@@ -134,3 +134,15 @@ test "toys on the shelf don't have to be made" {
   expect make_tops([], on_shelf: 11).started_for == [1]
   expect make_tops([], on_shelf: each(12, 13)).started_for == [0]
 }
+
+test "a crowded line with a list, whose toys are scrapped early, goes as it does in the model" {
+  // When a toy is scrapped at the saw, someone behind can start another in the same second.
+  plan = Plan {
+    lineup: [:cleo, :effie, :bo],
+    fill: :all,
+    mix: [1, 1, 1, 1],
+    inspections: [:saw, :carve],
+  }
+
+  expect_model_agrees(each(0..20), plan)
+}

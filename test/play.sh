@@ -4,8 +4,8 @@ set -e
 
 # A whole season, with every screen.
 for day in 1 2 3 4 5 6 7; do
-  printf '%s\n' help crew toys orders 'lineup dev ada effie cleo bo' 'inspect oil' plan run \
-    report defects 'card 1' 'watch 12:00'
+  printf '%s\n' help crew toys orders 'lineup dev ada effie cleo bo' 'inspect oil' 'fill all' \
+    plan run report defects 'card 1' 'watch 12:00'
 done > season
 "$PROGRAM" --seed 1 < season > first
 grep -q 'The season is over' first
@@ -25,12 +25,16 @@ echo quit >&3
 cat <&4 > /dev/null
 wait $!
 
-# Bytes that aren't text, a very long line and very many lines don't stop the game.
+# Bytes that aren't text, very long lines and very many lines don't stop the game.
 {
   printf '\377\376\033[2J\n'
   head -c 10000000 /dev/zero | tr '\0' x
   echo
   yes 'mix 999 tops 999 boats 999 horses 999 trains' | head -n 100000
+  printf 'fill '
+  seq 1000000 | tr '\n' ' '
+  echo
   echo run
 } | "$PROGRAM" --seed 1 > rough
+grep -q 'The open orders are numbered 1 to 6' rough
 grep -q 'Report on day 1' rough
