@@ -29,13 +29,13 @@ Without `--seed`, you get a new season. Type one command to a line:
 | `inspect` | Chooses the steps after which toys are checked, or `none`. |
 | `run` | Works the shift, sends out the day's orders and prints the report. |
 | `plan`, `orders`, `crew`, `toys`, `help` | Show what you have to work with. |
-| `report` | Shows the last shift's handoffs, waiting, learning, faulty toys and coins. |
+| `report` | Shows the last shift's handoffs, waiting, learning, faulty toys, what toys were started for, and coins. |
 | `defects`, `card` | Trace each defect to its step, and show who did what to one toy. |
 | `watch` | Replays half an hour of the line, a minute to a row. |
 
 ## What's proved
 
-For any lineup, mix, inspections and luck:
+For any lineup, list, mix, inspections and luck:
 
 - Workers keep their order along the line, and no bench ever has two toys. A worker moves at most one bench in a second, forward only with a toy and back only without one.
 - A handoff passes a toy unchanged to the next worker, at the same bench, and is recorded as it happened. No step's work is skipped or done twice.
@@ -43,7 +43,9 @@ For any lineup, mix, inspections and luck:
 - Every slip is recorded as a defect, with the step being worked and the worker doing it, and nothing done to the toy afterward changes that record.
 - A toy has its whole inspection, after the work at that bench, before it's carried on or comes off. A toy with a defect is never carried past an inspection, and no other toy is scrapped.
 - The toys that come off in a shift are the ones that were started, each once. A finished toy stays as it was, and so does a day that has been worked.
-- Every toy with no defects is either on the shelf or has been delivered, once, and no other toy is. An order goes out once, on its day, and is short only if the shelf has run out of its kind.
+- Every toy with no defects is either on the shelf or has been delivered, once, and no other toy is. An order goes out once, on its day.
+- The queue has each open order once, with the listed ones first, in the list's order. In the evening the shelf is shared out along it, and an order that's due is sent just its share. No toy counts toward two orders, and none goes to an order while one ahead of it still needs it. An order is short only if every toy of its kind has been shared out.
+- A toy is started for the first listed order that's short, and for the mix only if none is. That counts the morning's shelf and all of the day's toys that haven't been scrapped, so the choice never depends on a defect that no inspection has found. The mix's pattern moves on only when it's used, and no toy is started after the bell.
 - The coins are the price of the toys delivered and the bonuses for whole orders, less wages, wood and the price of each returned toy. A faulty toy earns nothing.
 - The line never jams: in every second of a shift, someone gets on with something. Every shift ends, and the game finishes answering any line that's typed. How soon is only tested.
 - A command that's refused changes nothing, and only `run` changes the crew, the shelf or the coins.
@@ -52,12 +54,12 @@ The proofs are about the game's own records, and stop short of the text that's r
 
 ## What's only tested
 
-Generated games are typed in and compared with a plain model of the workshop, in src/model.tests. That covers who walks back to whom and when, how long things take, which kind each toy is, and all that `report`, `defects`, `card` and `watch` print, including who's blamed for each defect. It also covers `orders`, the skills in `crew` and the season's totals. Of Marta's remarks, it checks the facts, that whoever she calls slow is slow, and that she suggests no change that you've already made. Whether her advice would earn more isn't checked.
+Generated games are typed in and compared with a plain model of the workshop, in src/model.tests. That covers who walks back to whom and when, how long things take, which kind each toy is, and all that `report`, `defects`, `card` and `watch` print, including who's blamed for each defect. It also covers `orders`, with which of them are open and what's left to make, the skills in `crew` and the season's totals. Of Marta's remarks, it checks the facts, that whoever she calls slow is slow, and that she suggests no change that you've already made. Whether her advice would earn more isn't checked.
 
-The model shares the game's hiring, orders, pace, slip rates and the mix's proportions, which have tests of their own. So do the commands and Marta's score. The other screens are only spot-checked.
+The model shares the game's hiring, orders, pace, slip rates and the mix's proportions, which have tests of their own. So do the commands, the orders' numbers, how an order drops off the list, and Marta's score. The other screens are only spot-checked.
 
 ## The code
 
-In src/, `line` has the rules of the line, over `toy`, `crew` and `workshop`. `shift` runs it for a day from a `plan`, and `season` adds the `orders` and the coins. `game` answers `commands` with `screens`, `report`, `tracing` and `replay`. Marta is `rival` and `advice`. Only `main` reads or prints.
+In src/, `line` has the rules of the line, over `toy`, `crew` and `workshop`. `shift` runs it for a day from a `plan`, and `season` adds the `orders` and the coins. `queue` shares toys out among the orders, for both of them. `game` answers `commands` with `screens`, `report`, `tracing` and `replay`. Marta is `rival` and `advice`. Only `main` reads or prints.
 
 `clearing` has the proof that the line can't jam, and `ledger` has the proofs about the shelf and the coins. For the tests, `expected` works out from the `model` what the game should print.
