@@ -34,7 +34,12 @@ pub fn Queue.new(open: [Order], fill: Fill) -> Queue {
   }
 }
 
-pub fn Queue.orders(self) -> List<Order> { @listed + @others }
+pub fn Queue.orders(self) -> List<Order> {
+  // The claims about the evening go by this, so it has its own.
+  claim result[..@listed.size] == @listed and result[@listed.size..] == @others
+
+  @listed + @others
+}
 
 pub spec fn sent_of(deliveries: [Delivery], kind: Kind) -> Int {
   deliveries.sum(delivery => if delivery.order.kind == kind { delivery.sent } else { 0 })
