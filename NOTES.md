@@ -1,7 +1,8 @@
 # Notes
 
 ## Open questions about the spec
-None.
+1. What should happen when the last worker in the lineup has a limit short of wrap? Nobody could take their toy over, so the shift would never end (rule 8), and carrying it on would break rule 12. For now `run` refuses that plan, which keeps both rules. `limit` and `lineup` still accept it, so they can be typed in either order.
+2. Does a limit of wrap stop Marta's remark on waiting? It holds nobody back, but the plan shows it as a limit, so for now it does.
 
 ## Rules that must always hold
 1. Workers never overtake one another, and move one bench at a time.
@@ -15,15 +16,22 @@ None.
 9. A toy is started for an order only if that's the first listed order that's short, and for the mix only if none is.
 10. No toy counts toward two orders, and an order never gets a toy that one ahead of it in the queue still needs.
 11. Which toy is started never depends on a defect that no inspection has found.
+12. Nobody carries a toy past their limit, or gains skill at a step beyond it.
+13. With no limits, a seed and its commands give the same shifts, reports and coins as they did before there were limits.
 
 ## Other rules that a player would notice
 - A shift starts at 08:00 with everyone at the saw, and the bell is at 16:00. No toy is started after it, even for a short order. The crew finishes those on the line, for no extra wages.
 - When several empty-handed workers are at the saw, the one furthest along the lineup starts the toy. So on a crowded line the first can be paid for a whole shift and never touch one.
 - Walking back takes 10 seconds a bench. Carrying a toy on, picking it up or putting it down takes one.
-- Waiting is standing with a finished step while the way is blocked, or empty-handed with nothing to take. Tidying is having nothing left to take after the bell.
+- Waiting is standing with a finished step while the way is blocked or at one's limit, or empty-handed with nothing to take. Tidying is having nothing left to take after the bell.
 - A toy visits every bench, even one where it needs no work, and can be inspected there.
 - An inspection finds every defect made so far, and a toy that has any is scrapped.
 - Whoever holds the toy inspects it. That teaches nothing, and a handoff keeps a part-done inspection.
+- `limit bo sand dev saw` gives each named worker a furthest bench, and replaces all earlier limits. A game begins with `limit none`. Limits stand from day to day, and someone who's at home can have one.
+- At their limit a worker does the step and any inspection, scraps a toy that fails, and holds any other until it's taken over. It can still be taken over sooner. A limit of wrap holds nobody back.
+- Limits are shown in alphabetical order. The plan has them under the lineup, but only while there are any.
+- `limit` refuses, in this order: no words or an odd number of them, apart from `none`; the first word from the left that's unknown, ambiguous or a worker already named; a closed workshop.
+- `run` is refused while the last worker in the lineup has a limit short of wrap, even one who works alone.
 - Skill is kept for each step, whatever the toy. Pace rises from 60% toward 140% of a worker's speed, and slips fall toward a tenth.
 - A share in the mix is a whole number from 0 to 999. The kinds are spread evenly, and the pattern starts afresh each morning. It moves on only when a toy is started for the mix.
 - Two orders fall due each day, and are numbered 1 to 14 as they do. An order is open from two days ahead until it goes out.
@@ -39,6 +47,7 @@ None.
 - Coins can go below zero, and the game goes on.
 - The seed decides which steps each worker knows at first, the orders and the slips. Nothing is saved.
 - Marta calls a worker slow only if the one who waited behind them would do their day's work sooner, at the paces that `crew` shows that evening.
-- Marta plays `fill all` with the opening mix, everyone from slowest to quickest, and `inspect wrap`. A player who copies her ties with her.
+- Marta makes no remark on waiting on a day when anyone working has a limit, even of wrap. Changing the limits afterward doesn't change that report.
+- Marta plays `fill all` with the opening mix, everyone from slowest to quickest, no limits, and `inspect wrap`. A player who copies her ties with her.
 - The verdict is one star for half of Marta's coins, two for four fifths and three for beating her.
 - A mistaken command is explained on standard output and changes nothing. The end of input ends the game.
