@@ -1,7 +1,7 @@
 // Reads a line that the player typed.
 import printf
 import ./crew { Person }
-import ./plan { Fill, Lineup, Mix, Share, max_share }
+import ./plan { Fill, Limits, Lineup, Mix, Share, max_share, no_limits }
 import ./shift { opening_hour }
 import ./workshop { Bench, Kind, kind_count }
 
@@ -11,6 +11,7 @@ pub type Screen = help | plan | orders | crew | toys | report | defects
 pub type Command =
   | show(Screen)
   | lineup(Lineup)
+  | limit(Limits)
   | fill(Fill)
   | mix(Mix)
   | inspect(List<Bench>)
@@ -30,6 +31,7 @@ pub fn parse(line: Str) -> Command? {
   rest = words[1..]
   match verb {
     "lineup" => :lineup(parse_lineup(rest))
+    "limit" => :limit(parse_limits(rest))
     "fill" => :fill(parse_fill(rest))
     "mix" => :mix(parse_mix(rest))
     "inspect" => :inspect(parse_inspections(rest))
@@ -55,7 +57,7 @@ fn bare_command(verb: Str) -> Command {
 fn parse_lineup(words: [Str]) -> Lineup {
   var people = List<Person>()
   for word in words {
-    person = Person.all[choose(word, "worker", Person.all.map(each => each.name))]
+    person = parse_person(word)
     if people.has(person) {
       fail Refusal { message: "{person.title} can't stand in two places." }
     }
@@ -65,6 +67,25 @@ fn parse_lineup(words: [Str]) -> Lineup {
 
   Lineup.of(people)
     else fail Refusal { message: "Name the workers from the saw end, as in: lineup ada cleo bo" }
+}
+
+fn parse_limits(words: [Str]) -> Limits {
+  if words is ["none"] { return no_limits }
+  if words.is_empty() or words.size % 2 == 1 {
+    fail Refusal { message: "Give each worker and a bench, as in: limit bo sand (or: limit none)" }
+  }
+
+  var limits = no_limits
+  for pair in words.chunks(2) {
+    person = parse_person(pair[0])
+    if limits[Int(person)] is not none {
+      fail Refusal { message: "{person.title} can't have two limits." }
+    }
+
+    limits[Int(person)] = parse_bench(pair[1])
+  }
+
+  limits
 }
 
 // Whether the numbers are those of open orders is left to the game.
@@ -125,8 +146,8 @@ fn parse_inspections(words: [Str]) -> List<Bench> {
     fail Refusal { message: "Name the benches, as in: inspect sand wrap (or: inspect none)" }
   }
 
-  chosen = words.map(word => choose(word, "bench", Bench.all.map(each => each.name)))
-  Bench.all.filter(bench => chosen.has(Int(bench)))
+  chosen = words.map(word => parse_bench(word))
+  Bench.all.filter(bench => chosen.has(bench))
 }
 
 fn parse_toy_number(words: [Str]) -> Int {
@@ -148,6 +169,14 @@ fn parse_time(words: [Str]) -> Int {
   }
 
   fail Refusal { message: "Give a time of day, as in: watch 14:30" }
+}
+
+fn parse_person(word: Str) -> Person {
+  Person.all[choose(word, "worker", Person.all.map(each => each.name))]
+}
+
+fn parse_bench(word: Str) -> Bench {
+  Bench.all[choose(word, "bench", Bench.all.map(each => each.name))]
 }
 
 // Returns the position of the one name that begins with `word`.

@@ -14,6 +14,26 @@ test "names can be shortened, and separated by commas" {
   expect parse("inspect none") == :inspect([])
 }
 
+test "a limit is a worker and then a bench" {
+  expect parse("limit dev saw, B san") == :limit([none, :sand, none, :saw, none])
+  expect parse("limit c c d d") == :limit([none, none, :carve, :drill, none])
+  expect parse("LIMIT NONE") == :limit(no_limits)
+}
+
+test "limits that aren't in pairs are refused, before any name is looked up" {
+  rest = each("", "bo", "no", "zed sand dev", "bo sand bo", "none bo sand")
+  expect refusal("limit {rest}")
+    == "Give each worker and a bench, as in: limit bo sand (or: limit none)"
+}
+
+test "of the other mistakes in a limit, the first from the left is explained" {
+  expect refusal("limit none none").starts_with("There's no worker \"none\".")
+  expect refusal("limit sand bo").starts_with("There's no worker \"sand\".")
+  expect refusal("limit bo lathe bo sand").starts_with("There's no bench \"lathe\".")
+  expect refusal("limit bo sa zed saw") == "\"sa\" could be saw or sand."
+  expect refusal("limit bo wrap b {each("wrap", "lathe")}") == "Bo can't have two limits."
+}
+
 test "a mix takes a number before each toy" {
   expect parse("mix 3 tops 1 train") == :mix([3, 0, 0, 1])
   expect parse("mix horse, 999 b, 0 tr") == :mix([0, 999, 1, 0])
@@ -64,6 +84,6 @@ test "a share is checked as it's read" {
 }
 
 test "no line makes the parser panic, or sends a control character back" (rest: Text) {
-  verb = each("", "lineup ", "fill ", "mix ", "inspect ", "card ", "watch ")
+  verb = each("", "lineup ", "limit ", "limit bo ", "fill ", "mix ", "inspect ", "card ", "watch ")
   expect refusal(verb + rest).bytes.all(byte => byte >= ' ')
 }

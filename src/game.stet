@@ -52,6 +52,11 @@ fn Game.obey(edit self, command: Command) -> Text {
       @plan.lineup = lineup
       screens.lineup_line(@plan)
     }
+    :limit(limits) => {
+      @check_open()
+      @plan.limits = limits
+      screens.limit_line(@plan)
+    }
     :fill(fill) => {
       @check_open()
       if fill is :only(numbers) { @check_orders(numbers) }

@@ -52,13 +52,15 @@ test "the last shift can still be studied after the season, but the plan is clos
   expect game.answer("card 999") is some(refusal)
     and refusal.starts_with("The last shift's toys are")
   for line in [
-    "lineup bo", "fill all", "fill none", "fill 99", "mix top", "inspect saw", "orders", "run",
+    "lineup bo", "limit bo saw", "limit none", "fill all", "fill none", "fill 99", "mix top",
+    "inspect saw", "orders", "run",
   ] {
     expect game.answer(line) == "The workshop has closed for the holiday. Look around, or quit."
   }
 
   // A mistake in the list itself is pointed out first.
   expect game.answer("fill 9 9") == "The list names order 9 twice."
+  expect game.answer("limit bo saw bo saw") == "Bo can't have two limits."
 }
 
 fn Game.say(edit self, line: Str) -> Text { @answer(line) else panic("the line isn't blank") }
@@ -82,6 +84,16 @@ test "changing the list doesn't change the last report" {
   expect report.contains("Order 4, The Children's Ward")
   expect game.say(each("fill none", "fill all", "fill 5 4")).starts_with("Fill:")
   expect game.say("report") == report
+}
+
+test "limits stand from day to day, at work or at home, until they're all replaced" {
+  var game = Game(1)
+  _ = game.say("lineup bo ada")
+  expect game.say("limit dev saw bo sand") == "Limit: Bo to sand, Dev to saw"
+  expect game.say("run").contains("(wages 170)\n  Limit: Bo to sand, Dev to saw\n  Fill:")
+  expect game.say("limit ada wrap") == "Limit: Ada to wrap"
+  expect game.say("plan").contains("\n  Limit: Ada to wrap\n")
+  expect game.say("limit none") == "Limit: none" and not game.say("plan").contains("Limit")
 }
 
 test "a player who copies Marta ties with her" {

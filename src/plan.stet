@@ -1,12 +1,17 @@
-// What the player chooses before a shift: the lineup, the orders to work on, the product mix and
-// where to inspect.
-import ./crew { Person }
+// What the player chooses before a shift: the lineup, how far each worker goes, the orders to work
+// on, the product mix and where to inspect.
+import ./crew { Person, person_count }
 import ./workshop { Bench, Kind, kind_count }
 
 // From the saw end to the wrapping end.
 pub type Lineup = List<Person>
   where it.size > 0
     and every behind in 0..it.size, ahead in behind + 1..it.size { it[behind] != it[ahead] }
+
+// Each worker's furthest bench, if they've been given one, in the order of `Person.all`.
+pub type Limits = [Bench?; person_count]
+
+pub const no_limits: Limits = [none; person_count]
 
 pub const max_share = 999
 
@@ -20,7 +25,13 @@ pub const opening_mix: Mix = [1, 1, 1, 1]
 // The orders to work on: every open one, or those with these numbers, most important first.
 pub type Fill = all | only(numbers: List<Int>)
 
-pub data Plan { lineup: Lineup, fill: Fill = :only([]), mix: Mix, inspections: List<Bench> }
+pub data Plan {
+  lineup: Lineup,
+  limits: Limits = no_limits,
+  fill: Fill = :only([]),
+  mix: Mix,
+  inspections: List<Bench>,
+}
 
 // Returns the order that the mix's toys are started in, over and over. Each kind is spread evenly
 // through it, so that a shift that ends partway through still has about the right proportions.

@@ -1,8 +1,8 @@
 // What the player reads while planning a shift.
-import ./crew { Worker }
+import ./crew { Person, Worker }
 import ./layout { bench_heading, bench_row, columns, indented, or_dot, paragraphs }
 import ./orders { day_count }
-import ./plan { Plan }
+import ./plan { Plan, no_limits }
 import ./rival { judge }
 import ./season { Season, apology_for }
 import ./toy { seconds_to_inspect }
@@ -78,13 +78,22 @@ pub fn ending(season: Season, martas_coins: Int) -> Text {
 }
 
 pub fn show_plan(plan: Plan) -> Text {
-  "The plan\n"
-    + indented([lineup_line(plan), fill_line(plan), mix_line(plan), inspections_line(plan)])
+  var lines: List<Text> = [lineup_line(plan)]
+  if plan.limits != no_limits { lines.push(limit_line(plan)) }
+  "The plan\n" + indented(lines + [fill_line(plan), mix_line(plan), inspections_line(plan)])
 }
 
 pub fn lineup_line(plan: Plan) -> Text {
   names = plan.lineup.map(person => "{person.title}").join(" > ")
   "Lineup: {names} (wages {plan.lineup.sum(person => person.wage)})"
+}
+
+pub fn limit_line(plan: Plan) -> Text {
+  limits = Person.all.filter_map(
+    person => plan.limits[Int(person)].map(bench => "{person.title} to {bench.name}")
+  )
+  if limits.is_empty() { return "Limit: none" }
+  "Limit: " + limits.sorted().join(", ")
 }
 
 pub fn fill_line(plan: Plan) -> Text {
