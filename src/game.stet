@@ -88,6 +88,7 @@ fn Game.obey(edit self, command: Command) -> Text {
     }
     :run => {
       @check_open()
+      @check_way_out()
       @season.work_a_day(@plan)
       if @plan.fill is :only(numbers) {
         @plan.fill = :only(numbers.filter(number => @season.is_open(number)))
@@ -132,6 +133,15 @@ fn Game.status(self) -> Text {
 fn Game.check_open(self) {
   if @season.is_over() {
     fail Refusal { message: "The workshop has closed for the holiday. Look around, or quit." }
+  }
+}
+
+// A shift only ends once its toys are off the line.
+fn Game.check_way_out(self) {
+  bench = @plan.dead_end() else return
+  last = @plan.last_worker().title
+  fail Refusal {
+    message: "{last} is last in the lineup, so no toy could get past {bench.name}. Change the limit or the lineup.",
   }
 }
 

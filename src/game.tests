@@ -96,6 +96,19 @@ test "limits stand from day to day, at work or at home, until they're all replac
   expect game.say("limit none") == "Limit: none" and not game.say("plan").contains("Limit")
 }
 
+test "a shift isn't run while the last worker's limit would keep it from ending" {
+  var game = Game { seed: 1, season: Season(1), martas_coins: 3000 }
+  bench = each("saw", "oil")
+  lines: List<Text> = ["limit bo {bench}", each("lineup bo", "lineup ada bo")]
+  for line in each(lines, lines.reversed()) { _ = game.say(line) }
+  expect game.say("run")
+    == "Bo is last in the lineup, so no toy could get past {bench}. Change the limit or the lineup."
+  expect game.say("report") == "Run a shift first."
+
+  _ = game.say(each("limit none", "limit bo wrap", "lineup bo ada", "lineup ada"))
+  expect game.say("run").starts_with("--- Report on day 1")
+}
+
 test "a player who copies Marta ties with her" {
   var game = Game(each(1..4))
   for line in ["lineup dev ada effie cleo bo", "inspect wrap", "fill all"] { _ = game.say(line) }

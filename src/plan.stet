@@ -33,6 +33,15 @@ pub data Plan {
   inspections: List<Bench>,
 }
 
+// Returns the bench where toys would be held for ever, if there is one. That's the last worker's
+// limit, if it's short of wrap, since nobody takes a toy over from them.
+pub fn Plan.dead_end(self) -> Bench? {
+  limit = @limits[Int(@last_worker())]
+  if limit == :wrap { none } else { limit }
+}
+
+pub fn Plan.last_worker(self) -> Person { @lineup[@lineup.size - 1] }
+
 // Returns the order that the mix's toys are started in, over and over. Each kind is spread evenly
 // through it, so that a shift that ends partway through still has about the right proportions.
 pub fn Plan.sequence(self) -> List<Kind> {
