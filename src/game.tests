@@ -3,12 +3,13 @@ import ./crew { hire }
 import ./expected { squeezed }
 import ./model { Choices, Diary }
 import ./orders { draw_orders }
-import ./plan { Fill, Lineup, Mix, Share }
+import ./plan { Fill, Limits, Lineup, Mix, Share }
 import ./workshop { Bench, Kind, kind_count }
 
 type Move =
   | show(Screen)
   | lineup(Lineup)
+  | limit(Limits)
   | fill(Fill)
   | mix(Mix)
   | inspect(List<Bench>)
@@ -20,6 +21,7 @@ fn to_command(move: Move) -> Command {
   match move {
     :show(screen) => :show(screen)
     :lineup(lineup) => :lineup(lineup)
+    :limit(limits) => :limit(limits)
     :fill(fill) => :fill(fill)
     :mix(mix) => :mix(mix)
     :inspect(benches) => :inspect(benches)
@@ -124,6 +126,10 @@ test "the welcome and the help explain fill" {
 
 fn Game.type_in(edit self, plan: Plan) {
   _ = @say("lineup " + plan.lineup.map(person => person.name).join(" "))
+  limits = Person.all.filter_map(
+    person => plan.limits[Int(person)].map(bench => "{person.name} {bench.name}")
+  )
+  _ = @say("limit " + if limits.is_empty() { "none" } else { limits.join(" ") })
   _ = @say(match plan.fill {
     :all => "fill all"
     :only([]) => "fill none"
@@ -240,6 +246,21 @@ test "the same goes for a whole season with a new list each day" {
   inspections: List<Bench> = if each(false, true) { [:carve, :oil] } else { [] }
   plans = fills.map(fill => Plan { lineup, fill, mix: [3, 1, 0, 1], inspections })
   expect_the_truth(each(1, 7), plans)
+}
+
+test "the same goes for a whole season with new limits each day" {
+  week: List<Limits> = [
+    [:saw, :carve, :drill, :sand, none],
+    [:saw, :saw, :saw, :saw, :wrap],
+    [:oil, :paint, :sand, :carve, none],  // Each is held back by the limit of the one ahead.
+    [none, none, none, none, none],
+    [:oil, :oil, :oil, :oil, none],
+    [:wrap, :wrap, :wrap, :wrap, :wrap],
+    [none, :sand, none, none, none],
+  ]
+  inspections: List<Bench> = if each(false, true) { [:saw, :sand, :oil] } else { [] }
+  lineup: Lineup = [:ada, :bo, :cleo, :dev, :effie]
+  expect_the_truth(4, week.map(limits => Plan { lineup, limits, mix: [2, 1, 1, 1], inspections }))
 }
 
 test "the same goes for a full line in order of speed, which makes one kind of toy" {

@@ -3,6 +3,7 @@ part clearing
 
 import random
 import ./crew { Person, Worker }
+import ./plan { Limits, no_limits }
 import ./toy { Defect, Toy, seconds_to_inspect }
 import ./workshop { Bench, Kind, Work, bench_count, kind_count }
 
@@ -15,6 +16,7 @@ pub type Activity = making | inspecting | walking | waiting | tidying
 pub type Post {
   pub readonly worker: Worker,
   pub readonly this_morning: Worker,  // the same worker, as they were when the shift began
+  pub readonly limit: Bench?,         // the furthest that they may go today
   pub readonly bench: Bench = :saw,
   pub readonly toy: Toy? = none,
   seconds_walked: Size = 0,  // toward the bench before this one
@@ -198,12 +200,14 @@ spec fn is_record_of(handoff: Handoff, giver: Post, taker: Post, second: Int) ->
     and handoff.done == toy.done_at(toy.bench)
 }
 
-pub fn Line.new(lineup: [Worker], inspections: [Bench]) -> Line {
+pub fn Line.new(lineup: [Worker], inspections: [Bench], limits: Limits = no_limits) -> Line {
   require every behind in 0..lineup.size, ahead in behind + 1..lineup.size {
     lineup[behind].person != lineup[ahead].person
   }
 
-  Line { posts: lineup.map(worker => Post { worker, this_morning: worker }), inspections }
+  posts =
+    lineup.map(worker => Post { worker, this_morning: worker, limit: limits[Int(worker.person)] })
+  Line { posts, inspections }
 }
 
 // How many toys of this kind have been started and not scrapped, whether or not they're finished.
@@ -311,7 +315,8 @@ fn Line.work(edit self, place: Size, second: Int, edit luck: random.Rng) {
   proof one_post_changed(old @posts, @posts, place)
 }
 
-// Takes a toy on to the next bench, unless that has a toy on it or it would mean passing someone.
+// Takes a toy on to the next bench, unless that has a toy on it, or it would mean passing someone
+// or the worker's own limit.
 fn Line.carry(edit self, place: Size, bench: Bench) -> Activity {
   proved require place < @posts.size and @posts[place].toy is some(toy) and toy.work_left() == 0
   proved require Int(bench) == Int(@posts[place].bench) + 1
@@ -321,8 +326,9 @@ fn Line.carry(edit self, place: Size, bench: Bench) -> Activity {
 
   claim is_headway_or_idle(old @posts, @posts, place)
 
+  is_at_limit = @posts[place].limit == @posts[place].bench
   would_overtake = @posts.get(place + 1) is some(ahead) and ahead.bench == @posts[place].bench
-  if would_overtake or @has_toy_at(bench) { return :waiting }
+  if is_at_limit or would_overtake or @has_toy_at(bench) { return :waiting }
 
   edit post = @posts[place]
   edit held = post.toy else panic("only a worker with a toy carries one")

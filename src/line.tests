@@ -65,3 +65,37 @@ test "an inspection scraps what went wrong before it, and misses what goes wrong
 
   expect Fate.all.all(fate => line.finished.any(done => done.fate == fate))
 }
+
+test "a worker at their limit finishes the step and its inspection, and holds the toy" {
+  var line = Line(novices([:ada, :dev]), [:carve], [:carve, none, none, none, none])
+  expect line.play(0, 6000, :train) == [:waiting, :making]
+  expect line.posts.map(post => post.bench) == [:carve, :paint]
+  expect line.posts[0].toy is some(held) and held.work_left() == 0 and held.is_inspected()
+
+  // Dev comes back for it, even after the bell.
+  expect line.play(6000, 20_000, none) == [:tidying, :tidying]
+  expect line.handoffs.map(handoff => (handoff.toy_number, handoff.bench)) == [(2, :carve)]
+  expect line.finished.map(done => done.toy.bench) == [:wrap, :wrap]
+}
+
+test "a worker at their limit still scraps a toy that fails its inspection" {
+  var line = Line(novices([:bo, :ada]), [:sand], [none, :sand, none, none, none])
+  for second in 0..100_000 {
+    if line.play(second, second + 1, :horse)[0] == :waiting and line.posts[0].toy is some(held) {
+      expect held.bench != :sand or not held.is_faulty()
+    }
+  }
+
+  // Ada scraps some too, when she takes over before the inspection has ended.
+  expect line.finished.any(done => {
+    done.fate == :scrapped
+      and done.toy.work_by(:bo, :sand) > 0
+      and not line.handoffs.any(handoff => handoff.toy_number == done.toy.number)
+  })
+}
+
+test "a toy can be taken over before the limit" {
+  var line = Line(novices([:dev, :bo]), [], [none, none, none, :oil, none])
+  _ = line.play(0, 1500, :top)
+  expect line.handoffs[0].bench == :carve
+}

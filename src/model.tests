@@ -4,16 +4,18 @@
 import random
 import ./crew { Person, Worker }
 import ./orders { Order }
-import ./plan { Fill, Lineup, Mix, Plan }
+import ./plan { Fill, Limits, Lineup, Mix, Plan }
 import ./workshop { Bench, Kind }
 
 type OpenOrder = Int where 0 <= it < 6  // counted from the first that's due tonight
 
 // What a test generates. Few lists of people are lineups, so repeats are dropped afterward, as they
-// are from the list of orders. With no `picks`, it's `fill all`.
+// are from the list of orders. With no `picks`, it's `fill all`. The last worker's limit is moved
+// to wrap, since `run` refuses any other.
 pub data Choices {
   first: Person,
   others: List<Person>,
+  limits: Limits,
   picks: List<OpenOrder>?,
   mix: Mix,
   inspections: List<Bench>,
@@ -29,7 +31,9 @@ fn Choices.fill(self, day: Int) -> Fill {
 pub fn Choices.plan(self, day: Int = 1) -> Plan {
   var lineup: List<Person> = [@first]
   for person in @others { lineup.push_unique(person) }
-  Plan { lineup, fill: @fill(day), mix: @mix, inspections: @inspections }
+  var limits = @limits
+  if edit limits[Int(lineup[lineup.size - 1])] is some(limit) { limit = :wrap }
+  Plan { lineup, limits, fill: @fill(day), mix: @mix, inspections: @inspections }
 }
 
 // `all` has the whole season's orders, in each of these.
@@ -85,6 +89,7 @@ pub fn Piece.slips(self) -> List<Event> { @events.filter(event => event.what is 
 pub data Hand {
   worker: Worker,
   this_morning: Worker,
+  furthest: Bench?,
   at: Int = 0,
   holds: Int? = none,
   walked: Int = 0,
@@ -115,6 +120,7 @@ pub fn work_a_shift(
     hands: plan.lineup.map(person => Hand {
       worker: crew[Int(person)],
       this_morning: crew[Int(person)],
+      furthest: plan.limits[Int(person)],
     }),
     listed,
     shelf,
@@ -195,7 +201,7 @@ fn Diary.get_on(
     toy.outcome = if is_caught { "scrapped" } else if is_faulty { "returned" } else { "good" }
     toy.came_off = (@seconds, bench)
     hand.holds = none
-  } else if is_blocked {
+  } else if is_blocked or (hand.furthest is some(furthest) and at + 1 > Int(furthest)) {
     return "waiting"
   } else {
     hand.at += 1

@@ -72,7 +72,7 @@ pub fn run(
 
   sequence = plan.sequence()
   var shift = Shift {
-    line: Line(plan.lineup.map(person => crew[Int(person)]), plan.inspections),
+    line: Line(plan.lineup.map(person => crew[Int(person)]), plan.inspections, plan.limits),
     listed,
     shelf,
     started_for: List.filled(listed.size, 0),

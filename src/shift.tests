@@ -108,6 +108,25 @@ test "so does a full line, in order of speed or against it, with no inspections 
   expect_model_agrees(1, Plan { lineup, mix: [3, 1, 1, 2], inspections })
 }
 
+test "nobody is ever past their limit, or learns a step beyond it" (
+  seed: u32,
+  choices: model.Choices,
+) {
+  set_time_limit(120s)
+  var luck = random.new(seed)
+  crew = hire(edit luck)
+  plan = choices.plan()
+  shift = run(plan, crew, [], Shelf(), edit luck)
+  for post in shift.line.posts {
+    person = post.worker.person
+    limit = plan.limits[Int(person)] else continue
+    for beyond in Bench.all[Int(limit) + 1..] {
+      expect post.worker.practice_at(beyond) == crew[Int(person)].practice_at(beyond)
+      expect Activity.all.all(activity => shift.seconds_at(person, beyond, activity) == 0)
+    }
+  }
+}
+
 // Careless Bo works alone, with an order for 12 tops, and a mix of boats and horses.
 fn make_tops(inspections: List<Bench>, on_shelf: Size = 0) -> Shift {
   var luck = random.new(3), shelf = Shelf()
