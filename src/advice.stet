@@ -15,6 +15,10 @@ pub fn remarks(shift: Shift) -> List<Text> {
 
 fn on_waiting(shift: Shift) -> Text? {
   posts = shift.line.posts
+
+  // A player who sets a limit may mean someone to wait.
+  if posts.any(post => post.limit is not none) { return none }
+
   place = posts.find_max_by(post => shift.seconds_on(post.worker.person, :waiting))
     else panic("a lineup isn't empty")
   waiter = posts[place].worker

@@ -32,3 +32,14 @@ test "she doesn't ask for toys of a like size when they're all tops" {
 test "she has nothing to say when nobody waits and nothing comes back" {
   expect first_remarks(Plan { lineup: [:bo], mix: [1, 0, 0, 0], inspections: [:wrap] }).is_empty()
 }
+
+test "she says nothing of waiting if anyone at work has a limit, even one that holds nobody back" {
+  var plan = Plan { lineup: [:bo, :cleo, :ada], mix: [1, 1, 1, 1], inspections: [] }
+  [waiting, returns] = first_remarks(plan, seed: 5) else panic("she makes both remarks")
+
+  plan.limits = [none, none, none, :saw, none]  // Dev is at home.
+  expect first_remarks(plan, seed: 5) == [waiting, returns]
+
+  plan.limits[each(0..3)] = :wrap
+  expect first_remarks(plan, seed: 5) == [returns]
+}

@@ -313,7 +313,9 @@ pub fn is_true_remark(diary: Diary, remark: Str) -> Bool {
   waits = diary.hands.map(hand => seconds_by_bench(diary, hand, "waiting").sum())
   for place, hand in diary.hands {
     if remark.starts_with("{hand.title()} waited {(waits[place] + 30) / 60} minutes.") {
-      return waits[place] == waits.max() and is_fair_advice(diary, place, remark)
+      return diary.hands.all(anyone => anyone.furthest is none)
+        and waits[place] == waits.max()
+        and is_fair_advice(diary, place, remark)
     }
   }
 

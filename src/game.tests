@@ -111,6 +111,18 @@ test "a shift isn't run while the last worker's limit would keep it from ending"
   expect game.say("run").starts_with("--- Report on day 1")
 }
 
+test "changing the limits doesn't change the last report" {
+  var game = Game(1)
+  (before, after) = each(("limit none", "limit bo sand"), ("limit bo sand", "limit none"))
+  _ = game.say(before)
+  _ = game.say("run")
+  report = game.say("report")
+  (_, some(remarks)) = report.cut_text("Marta says") else panic("toys came back")
+  expect remarks.contains("waited") == (before == "limit none")
+  expect game.say(after).starts_with("Limit:")
+  expect game.say("report") == report
+}
+
 test "a player who copies Marta ties with her" {
   var game = Game(each(1..4))
   for line in ["lineup dev ada effie cleo bo", "inspect wrap", "fill all"] { _ = game.say(line) }
