@@ -12,6 +12,7 @@ Each worker carries a toy from bench to bench. Whoever finishes one walks back a
 Without `--seed`, you get a new season. Type one command to a line:
 
     lineup dev ada effie cleo bo
+    limit effie sand
     fill 2 1
     mix 3 tops 1 train
     inspect wrap
@@ -24,6 +25,7 @@ Without `--seed`, you get a new season. Type one command to a line:
 | Command | What it does |
 |-|-|
 | `lineup` | Chooses who works, from the saw end. The rest stay home unpaid. |
+| `limit` | Gives workers a furthest bench, where they hold the toy until it's taken over, or `none`. The last in the lineup has to be free to reach wrap, or `run` is refused. |
 | `fill` | Lists the orders to make toys for, most important first, or `all` or `none`. They have first call on the shelf too. |
 | `mix` | Chooses which toys to start when no listed order is short, in proportion. |
 | `inspect` | Chooses the steps after which toys are checked, or `none`. |

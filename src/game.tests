@@ -136,6 +136,11 @@ test "the welcome and the help explain fill" {
   expect game.say("help").contains(each("fill 3 1 4", "fill none", "too late to be replaced"))
 }
 
+test "the help explains limit" {
+  var game = Game(1)
+  expect game.say("help").contains(each("limit bo sand", "limit none", "free to reach wrap"))
+}
+
 fn Game.type_in(edit self, plan: Plan) {
   _ = @say("lineup " + plan.lineup.map(person => person.name).join(" "))
   limits = Person.all.filter_map(

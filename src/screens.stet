@@ -28,6 +28,7 @@ pub fn help() -> Text {
   """
     Plan the shift (the plan stands until you change it, and names can be shortened)
       lineup dev ada cleo   who works, from the saw end; the rest stay home unpaid
+      limit bo sand         the furthest bench for each worker that you name, or: limit none
       fill 3 1 4            the orders to work on, most important first, or: fill all, fill none
       mix 3 tops 1 train    which toys to start when no listed order is short, in proportion
       inspect sand wrap     check each toy after these steps, or: inspect none
@@ -41,6 +42,10 @@ pub fn help() -> Text {
       defects               each defect, and the step that caused it
       card 12               who did what to toy 12
       watch 10:30           half an hour of the line, minute by minute
+
+    At their limit, a worker does the step and any inspection, and then waits with the
+    toy until it's taken over. Nobody takes over from the last worker, who has to be
+    free to reach wrap. New limits replace all the old ones: limit bo sand dev saw
 
     An inspection takes {seconds_to_inspect} seconds, finds every defect made so far, and scraps the
     toy if it has any. A faulty toy that gets out comes back, and costs an apology.
