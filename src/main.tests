@@ -337,3 +337,266 @@ test "a whole season of fill all ties with Marta" with scenarios {
   topics: List<Text> = ["===", "  You filled", "  [", "The workshop"]
   scenarios.run(main, autostart: false, () => expect_game(7, typed, topics, printed))
 }
+
+test "a limit keeps Effie to the first four steps, day after day" with scenarios {
+  typed = "lineup dev ada effie cleo bo\nfill all\ninspect wrap\nlimit effie sand\nplan\nrun\nrun\n"
+  printed = """
+    Limit: Effie to sand
+
+    Who learned what (pace this morning + gain, at the steps that they worked on)
+               saw  carve  drill   sand   glue  paint    oil   wrap
+      Dev     30+1      .      .      .      .      .      .      .
+      Ada    42+10   42+1      .      .      .      .      .      .
+      Effie  60+20  60+52  60+36   60+8      .      .      .      .
+      Cleo    75+0   75+8   75+5  75+37  151+2  151+2   75+1      .
+      Bo      99+0   99+1   99+0  199+1  199+1  99+36  99+40  99+35
+
+    === Day 2 of 7: 366 coins ===
+
+    Who learned what (pace this morning + gain, at the steps that they worked on)
+               saw   carve  drill    sand   glue   paint     oil    wrap
+      Dev     31+2    30+0      .       .      .       .       .       .
+      Ada     52+7    43+2      .       .      .       .       .       .
+      Effie  80+17  112+12  96+13    68+9      .       .       .       .
+      Cleo    75+2    83+3   80+2  112+18  153+1   153+2    76+1       .
+      Bo      99+2   100+0   99+3   200+0  200+0  135+20  139+24  134+21
+
+    === Day 3 of 7: 1130 coins ===
+    """
+  topics: List<Text> = ["Limit", "Who learned", "===", "Marta says"]
+  scenarios.run(main, autostart: false, () => expect_game(1, typed, topics, printed))
+}
+
+test "limits are confirmed in alphabetical order, and replace the old ones" with scenarios {
+  typed = "limit dev saw bo sand\nplan\nLIMIT C, gl\nplan\nlimit none\nplan\n"
+  printed = """
+    Limit: Bo to sand, Dev to saw
+
+    The plan
+      Lineup: Ada > Bo > Cleo > Dev > Effie (wages 350)
+      Limit: Bo to sand, Dev to saw
+      Fill: none
+      Mix: 1 top, 1 boat, 1 horse, 1 train
+      Inspect: none
+
+    Limit: Cleo to glue
+
+    The plan
+      Lineup: Ada > Bo > Cleo > Dev > Effie (wages 350)
+      Limit: Cleo to glue
+      Fill: none
+      Mix: 1 top, 1 boat, 1 horse, 1 train
+      Inspect: none
+
+    Limit: none
+
+    The plan
+      Lineup: Ada > Bo > Cleo > Dev > Effie (wages 350)
+      Fill: none
+      Mix: 1 top, 1 boat, 1 horse, 1 train
+      Inspect: none
+    """
+  topics: List<Text> = ["Limit", "The plan"]
+  scenarios.run(main, autostart: false, () => expect_game(2, typed, topics, printed))
+}
+
+test "a mistake in a limit is explained, and leaves the old ones alone" with scenarios {
+  typed = "limit bo glue\nlimit\nlimit bo\nlimit zed sand dev\nlimit zed sand\nlimit none sand\nlimit bo lathe\nlimit bo sa\nlimit bo sand b lathe\nlimit bo lathe bo sand\nplan\n"
+  printed = """
+    Limit: Bo to glue
+
+    Give each worker and a bench, as in: limit bo sand (or: limit none)
+
+    Give each worker and a bench, as in: limit bo sand (or: limit none)
+
+    Give each worker and a bench, as in: limit bo sand (or: limit none)
+
+    There's no worker "zed". Choose from ada, bo, cleo, dev, effie.
+
+    There's no worker "none". Choose from ada, bo, cleo, dev, effie.
+
+    There's no bench "lathe". Choose from saw, carve, drill, sand, glue, paint, oil, wrap.
+
+    "sa" could be saw or sand.
+
+    Bo can't have two limits.
+
+    There's no bench "lathe". Choose from saw, carve, drill, sand, glue, paint, oil, wrap.
+
+    The plan
+      Lineup: Ada > Bo > Cleo > Dev > Effie (wages 350)
+      Limit: Bo to glue
+      Fill: none
+      Mix: 1 top, 1 boat, 1 horse, 1 train
+      Inspect: none
+    """
+  topics: List<Text> = ["Limit", "Give", "There's", "\"sa\"", "Bo can't", "The plan"]
+  scenarios.run(main, autostart: false, () => expect_game(3, typed, topics, printed))
+}
+
+test "a toy is inspected at the limit, and then scrapped or held" with scenarios {
+  typed = "lineup bo cleo ada\ninspect carve wrap\nfill 2 1\nlimit bo carve cleo paint\nrun\ndefects\ncard 2\nwatch 08:00\nlimit none\nreport\n"
+  printed = """
+    Limit: Bo to carve, Cleo to paint
+
+    Handoffs, by where they happened
+                  saw  carve  drill  sand  glue  paint  oil  wrap  total
+      Bo > Cleo     .     20      .     .     .      .    .     .     20
+      Cleo > Ada    .      .      .     .     .     21    .     .     21
+
+    Minutes spent
+            making  inspecting  walking  waiting  tidying  waited most at
+      Bo       146          33        4      302       28           carve
+      Cleo     370           2       15      113       14           paint
+      Ada      471          35        9        .        .               .
+
+    Defects (for one toy's story, type card and its number)
+      train #4   09:22  Bo left a split in the grain at carve  scrapped after carve
+      train #5   10:22  Ada left a dent at wrap                scrapped after wrap
+      train #6   10:08  Cleo left an off-centre hole at drill  scrapped after wrap
+      train #9   11:19  Cleo left an off-centre hole at drill  scrapped after wrap
+      train #9   11:25  Cleo left a splinter at sand           scrapped after wrap
+      train #15  13:16  Bo left a crooked cut at saw           scrapped after carve
+      train #16  13:34  Cleo left an off-centre hole at drill  scrapped after wrap
+
+    Job card for train #2, in minutes' worth of work
+             saw  carve  drill  sand  glue  paint   oil  wrap
+      Cleo  5.00   3.00   7.00  4.00  7.00   6.00     .     .
+      Ada      .      .      .     .     .      .  4.00  4.00
+
+      09:16  Ada took over from Cleo at paint, 100% done
+      Outcome: a good toy
+
+    Limit: none
+
+    Handoffs, by where they happened
+                  saw  carve  drill  sand  glue  paint  oil  wrap  total
+      Bo > Cleo     .     20      .     .     .      .    .     .     20
+      Cleo > Ada    .      .      .     .     .     21    .     .     21
+
+    Minutes spent
+            making  inspecting  walking  waiting  tidying  waited most at
+      Bo       146          33        4      302       28           carve
+      Cleo     370           2       15      113       14           paint
+      Ada      471          35        9        .        .               .
+    """
+  topics: List<Text> = [
+    "Limit", "Handoffs", "Minutes", "Defects (", "Job card", "  09:", "Marta says",
+  ]
+  scenarios.run(main, autostart: false, () => expect_game(4, typed, topics, printed))
+}
+
+test "a limit only quiets Marta once its worker is in the lineup" with scenarios {
+  typed =
+    "lineup bo cleo ada\nlimit dev saw\nrun\nlineup dev bo cleo ada\nreport\nrun\nwatch 12:00\n"
+  printed = """
+    Lineup: Bo > Cleo > Ada (wages 270)
+
+    Limit: Dev to saw
+
+    --- Report on day 1: the last toy came off at 16:29 ---
+
+    Marta says
+      Bo waited 136 minutes. Quick hands are wasted behind slow ones like Ada's.
+      9 toys came back. Inspecting after sand would have caught 8 of them.
+
+    Lineup: Dev > Bo > Cleo > Ada (wages 300)
+
+    --- Report on day 1: the last toy came off at 16:29 ---
+
+    Marta says
+      Bo waited 136 minutes. Quick hands are wasted behind slow ones like Ada's.
+      9 toys came back. Inspecting after sand would have caught 8 of them.
+
+    --- Report on day 2: the last toy came off at 16:37 ---
+
+    Marta says
+      5 toys came back. Inspecting after drill would have caught 3 of them.
+    """
+  topics: List<Text> = ["Limit", "Lineup", "---", "Marta says"]
+  scenarios.run(main, autostart: false, () => expect_game(5, typed, topics, printed))
+}
+
+test "a toy is held at a limit where it needs no work, even after the bell" with scenarios {
+  typed = "lineup cleo effie bo\nlimit cleo wrap effie drill\nmix 1 top\nrun\ncard 5\nwatch 15:50\n"
+  printed = """
+    Limit: Cleo to wrap, Effie to drill
+
+    Minutes spent
+             making  inspecting  walking  waiting  tidying  waited most at
+      Cleo      458           .       15       12       12             saw
+      Effie      41           .       12      438        6           drill
+      Bo        434           .       63        .        .               .
+
+    Marta says
+      11 toys came back. Inspecting after sand would have caught 7 of them.
+
+      08:32  Effie took over from Cleo at carve, 82% done
+      08:41  Bo took over from Effie at drill, on the way past
+      Outcome: a good toy
+
+    B7 is Bo with toy 7, b is Bo empty-handed, ! is waiting and ? is inspecting.
+             saw  carve  drill   sand  glue  paint  oil  wrap
+      15:50  .    C65    E64!    .     .     .      B63  .
+      15:51  .    C65    E64!    .     .     b      .    .
+      15:52  C66  .      E65!    B64   .     .      .    .
+      15:53  C66  .      E65!    B64   .     .      .    .
+      15:54  C66  .      E65!    .     .     B64    .    .
+      15:55  .    C66    E65!    .     .     B64    .    .
+      15:56  .    C66    E65!    .     .     .      B64  .
+      15:57  .    C66    E65!    .     .     .      .    B64
+      15:58  .    C66    E65!    b     .     .      .    .
+      15:59  C67  .      E66!    B65   .     .      .    .
+      16:00  C67  .      E66!    B65   .     .      .    .
+      16:01  C67  .      E66!    .     .     B65    .    .
+      16:02  .    C67    E66!    .     .     B65    .    .
+      16:03  .    C67    E66!    .     .     .      B65  .
+      16:04  .    C67    E66!    .     .     .      .    b
+      16:05  .    .      c E67!  B66   .     .      .    .
+      16:06  .    .      c E67!  B66   .     .      .    .
+      16:07  .    .      c E67!  .     .     B66    .    .
+      16:08  .    .      c E67!  .     .     B66    .    .
+      16:09  .    .      c E67!  .     .     B66    .    .
+      16:10  .    .      c E67!  .     .     .      B66  .
+      16:11  .    .      c E67!  .     .     b      .    .
+      16:12  .    .      c e     B67   .     .      .    .
+      16:13  .    .      c e     B67   .     .      .    .
+      16:14  .    .      c e     .     .     B67    .    .
+      16:15  .    .      c e     .     .     B67    .    .
+      16:16  .    .      c e     .     .     .      B67  .
+      16:17  .    .      c e     .     .     .      .    B67
+    """
+  topics: List<Text> = ["Limit", "Minutes", "Marta says", "  08:", "B7 is"]
+  scenarios.run(main, autostart: false, () => expect_game(6, typed, topics, printed))
+}
+
+test "one limit can beat Marta, and none can be set after the season" with scenarios {
+  typed = "lineup dev ada effie cleo bo\nfill all\ninspect wrap\nlimit cleo paint\nrun\nrun\nrun\nrun\nrun\nrun\nrun\nlimit ada saw\nlimit none\nlimit ada\nplan\nquit\n"
+  printed = """
+    Limit: Cleo to paint
+
+    === Day 2 of 7: 277 coins ===
+
+    === Day 3 of 7: 1038 coins ===
+
+    === Day 4 of 7: 1838 coins ===
+
+    === Day 5 of 7: 3000 coins ===
+
+    === Day 6 of 7: 3792 coins ===
+
+    === Day 7 of 7: 4748 coins ===
+
+    === The season is over: 5801 coins, against Marta's 5609 ===
+
+      [***] Marta hangs up her apron. The workshop is yours.
+
+    The workshop has closed for the holiday. Look around, or quit.
+
+    The workshop has closed for the holiday. Look around, or quit.
+
+    Give each worker and a bench, as in: limit bo sand (or: limit none)
+    """
+  topics: List<Text> = ["Limit", "===", "  [", "The workshop", "Give"]
+  scenarios.run(main, autostart: false, () => expect_game(7, typed, topics, printed))
+}

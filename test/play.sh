@@ -34,7 +34,11 @@ wait $!
   printf 'fill '
   seq 1000000 | tr '\n' ' '
   echo
+  printf 'limit '
+  yes 'bo sand' | head -n 1000000 | tr '\n' ' '
+  echo
   echo run
 } | "$PROGRAM" --seed 1 > rough
 grep -q 'The open orders are numbered 1 to 6' rough
+grep -q "Bo can't have two limits" rough
 grep -q 'Report on day 1' rough
