@@ -24,16 +24,16 @@ spec fn effort_of(post: Post, places_to_go: Int) -> Int {
     + places_to_go * seconds_between_benches
 }
 
-// Whether the worker has a reason to stand still. One with a toy may be blocked, and one without
-// may have nothing within reach.
+// Whether the worker has a reason to stand still. One with a toy may be blocked, or be holding it
+// at their limit for the next worker. One without may have nothing to go back for.
 pub spec fn may_idle(posts: [Post], place: Int) -> Bool {
   if not 0 <= place < posts.size { return false }
 
   bench = posts[place].bench
   if posts[place].toy is none {
-    not (place > 0 and posts[place - 1].bench == bench and posts[place - 1].toy is not none)
+    not (place > 0 and posts[place - 1].toy is not none)
   } else {
-    (place + 1 < posts.size and posts[place + 1].bench == bench)
+    (place + 1 < posts.size and (posts[place + 1].bench == bench or posts[place].limit == bench))
       or any ahead in place + 1..posts.size { posts[ahead].toy is not none }
   }
 }
@@ -48,7 +48,7 @@ pub proof fn someone_can_act(posts: [Post]) {
     or any place in 0..posts.size { not may_idle(posts, place) }
 
   if posts.find_last_where(post => post.toy is not none) is some(foremost) {
-    // Whoever has the foremost toy can only be blocked by someone who is free to take it over.
+    // Whoever has the foremost toy can only be waiting for someone who is free to come and take it.
     prove not may_idle(posts, foremost)
       or (foremost + 1 < posts.size and not may_idle(posts, foremost + 1))
   }

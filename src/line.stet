@@ -106,6 +106,8 @@ pub type Line {
     was_inspected_in_full(done.toy, @inspections)
       and done.toy.seconds_inspected_at(done.toy.bench) == seconds_due(done.toy.bench, @inspections)
   }
+  // Nobody takes over from the last worker, so they have to be free to finish a toy.
+  claim if @posts.last() is some(last) { last.limit is none or last.limit == :wrap }
   claim every method { @inspections == old @inspections }
   // Everyone keeps their place in the lineup.
   claim every method {
@@ -203,6 +205,10 @@ spec fn is_record_of(handoff: Handoff, giver: Post, taker: Post, second: Int) ->
 pub fn Line.new(lineup: [Worker], inspections: [Bench], limits: Limits = no_limits) -> Line {
   require every behind in 0..lineup.size, ahead in behind + 1..lineup.size {
     lineup[behind].person != lineup[ahead].person
+  }
+
+  proved require if lineup.last() is some(last) and limits[Int(last.person)] is some(limit) {
+    limit == :wrap
   }
 
   posts =

@@ -117,6 +117,7 @@ pub fn Season.backlog(self, fill: Fill) -> List<(Order, Int)> {
 // Runs today's shift, shelves the good toys and sends out the orders that are due.
 pub fn Season.work_a_day(edit self, plan: Plan) {
   require not @is_over()
+  proved require plan.dead_end() is none
 
   // A day adds to a worker's practice exactly their work on that day's toys, and a day off adds
   // none.

@@ -39,6 +39,9 @@ pub fn run(
   shelf: Shelf,
   edit luck: random.Rng,
 ) -> Shift {
+  proved require every place, worker in crew { Int(worker.person) == place }
+  proved require plan.dead_end() is none
+
   // The line never jams.
   claim terminates
 
