@@ -45,6 +45,15 @@ fn Game.obey(edit self, command: Command) -> Text {
   // Nothing but a shift changes anyone's skill, the shelf or the cash box.
   claim if command is not :run { identical(@season, old @season) }
 
+  // While the workshop is open, a shift is only refused if the last worker has to stop before wrap.
+  claim if command is :run and not (old @season).is_over() {
+    plan = old @plan
+    fails
+      == (plan.lineup.last() is some(last)
+        and plan.limits[Int(last)] is some(limit)
+        and limit != :wrap)
+  }
+
   match command {
     :show(screen) => @show(screen)
     :lineup(lineup) => {

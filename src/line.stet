@@ -24,6 +24,12 @@ pub type Post {
   claim if @toy is some(held) { held.bench == @bench }
   claim @worker.person == @this_morning.person
   claim @seconds_walked < seconds_between_benches
+  // Nobody goes past their limit, or gains skill at a step beyond it.
+  claim if @limit is some(limit) {
+    Int(@bench) <= Int(limit) and every step: Bench {
+      if Int(step) > Int(limit) { @worker.practice_at(step) == @this_morning.practice_at(step) }
+    }
+  }
 
 pub fn Post.work_today(self, bench: Bench) -> Work {
   @worker.practice_at(bench) - @this_morning.practice_at(bench)
@@ -109,10 +115,11 @@ pub type Line {
   // Nobody takes over from the last worker, so they have to be free to finish a toy.
   claim if @posts.last() is some(last) { last.limit is none or last.limit == :wrap }
   claim every method { @inspections == old @inspections }
-  // Everyone keeps their place in the lineup.
+  // Everyone keeps their place in the lineup, and their limit.
   claim every method {
     @posts.size == (old @posts).size and every place in 0..@posts.size {
       @posts[place].this_morning == (old @posts)[place].this_morning
+        and @posts[place].limit == (old @posts)[place].limit
     }
   }
   // Nobody skips a bench.
@@ -192,6 +199,14 @@ spec fn is_a_second_on(
     }
 }
 
+// Whether someone ahead is at the same bench, or has a toy at the next.
+spec fn is_blocked(posts: [Post], place: Size) -> Bool {
+  any ahead in place + 1..posts.size {
+    gap = Int(posts[ahead].bench) - Int(posts[place].bench)
+    gap == 0 or (gap == 1 and posts[ahead].toy is not none)
+  }
+}
+
 spec fn is_record_of(handoff: Handoff, giver: Post, taker: Post, second: Int) -> Bool {
   taker.toy is some(toy)
     and handoff.second == second
@@ -246,6 +261,17 @@ pub fn Line.turn(
     } else {
       @finished.last() is some(done) and done.toy == before
     }
+  }
+
+  // A worker only waits with a toy that's ready to go on, and only at their limit or while the way
+  // is blocked. So a limit delays no step, inspection or scrapping, and one of wrap holds nobody
+  // back.
+  claim if result == :waiting and @posts[place].toy is some(ready) {
+    ready.work_left() == 0
+      and ready.seconds_inspected_at(ready.bench) == seconds_due(ready.bench, @inspections)
+      and not (@inspections.has(ready.bench) and ready.is_faulty())
+      and ready.bench != :wrap
+      and (@posts[place].limit == ready.bench or is_blocked(@posts, place))
   }
 
   // Empty hands either start the next toy, or take the previous worker's exactly as it was. The
@@ -432,7 +458,7 @@ fn Post.pick_up(edit self, take toy: Toy) {
 }
 
 fn Post.walk_to(edit self, previous: Bench) {
-  proved require @toy is none
+  proved require @toy is none and Int(previous) == Int(@bench) - 1
 
   @seconds_walked += 1
   if @seconds_walked == seconds_between_benches {

@@ -131,11 +131,21 @@ pub fn Season.work_a_day(edit self, plan: Plan) {
       }
   }
 
-  // The day is worked with the player's lineup and inspections.
+  // Nobody gains skill at a step beyond the limit that the player gave them.
+  claim every person: Person, step: Bench {
+    if plan.limits[Int(person)] is some(limit) and Int(step) > Int(limit) {
+      @crew[Int(person)].practice_at(step) == (old @crew)[Int(person)].practice_at(step)
+    }
+  }
+
+  // The day is worked with the player's lineup, limits and inspections.
   claim @days.last() is some(day)
     and day.shift.line.inspections == plan.inspections
     and day.shift.line.posts.size == plan.lineup.size
-    and every place, person in plan.lineup { day.shift.line.posts[place].worker.person == person }
+    and every place, person in plan.lineup {
+      day.shift.line.posts[place].worker.person == person
+        and day.shift.line.posts[place].limit == plan.limits[Int(person)]
+    }
 
   // Its toys are chosen by the player's list and the morning's shelf.
   claim @days.last() is some(day)

@@ -67,10 +67,11 @@ pub fn run(
       == result.line.finished.sum(done => done.toy.work_by(post.worker.person, step))
   }
 
-  // Those in the lineup take their places with the skill that they already had.
+  // Those in the lineup take their places with the skill that they already had, and their limits.
   claim result.line.posts.size == plan.lineup.size
   claim every place, person in plan.lineup {
     result.line.posts[place].this_morning == crew[Int(person)]
+      and result.line.posts[place].limit == plan.limits[Int(person)]
   }
 
   sequence = plan.sequence()
