@@ -37,11 +37,12 @@ Without `--seed`, you get a new season. Type one command to a line:
 
 ## What's proved
 
-For any lineup, list, mix, inspections and luck:
+For any lineup, limits, list, mix, inspections and luck:
 
 - Workers keep their order along the line, and no bench ever has two toys. A worker moves at most one bench in a second, forward only with a toy and back only without one.
 - A handoff passes a toy unchanged to the next worker, at the same bench, and is recorded as it happened. No step's work is skipped or done twice.
 - The practice that a worker gains at a step is exactly their work at that step on the day's toys, and a day off adds none. Pace and care at a step depend on no other practice, and never get worse with more.
+- Nobody goes past their limit, or gains practice at a step beyond it. A worker only waits with a toy once its step is done and it has passed any inspection there, and only at their limit or while the way is blocked. Nobody waits with a toy at wrap.
 - Every slip is recorded as a defect, with the step being worked and the worker doing it, and nothing done to the toy afterward changes that record.
 - A toy has its whole inspection, after the work at that bench, before it's carried on or comes off. A toy with a defect is never carried past an inspection, and no other toy is scrapped.
 - The toys that come off in a shift are the ones that were started, each once. A finished toy stays as it was, and so does a day that has been worked.
@@ -50,15 +51,16 @@ For any lineup, list, mix, inspections and luck:
 - A toy is started for the first listed order that's short, and for the mix only if none is. That counts the morning's shelf and all of the day's toys that haven't been scrapped, so the choice never depends on a defect that no inspection has found. The mix's pattern moves on only when it's used, and no toy is started after the bell.
 - The coins are the price of the toys delivered and the bonuses for whole orders, less wages, wood and the price of each returned toy. A faulty toy earns nothing.
 - The line never jams: in every second of a shift, someone gets on with something. Every shift ends, and the game finishes answering any line that's typed. How soon is only tested.
+- While the workshop is open, `run` is refused if the last worker in the lineup has a limit short of wrap, and for no other reason.
 - A command that's refused changes nothing, and only `run` changes the crew, the shelf or the coins.
 
 The proofs are about the game's own records, and stop short of the text that's read and printed. They take the tables of toys and workers as given. Indexes and arithmetic that the compiler couldn't prove safe are checked at run time, and it isn't proved that those checks never stop the game.
 
 ## What's only tested
 
-Generated games are typed in and compared with a plain model of the workshop, in src/model.tests. That covers who walks back to whom and when, how long things take, which kind each toy is, and all that `report`, `defects`, `card` and `watch` print, including who's blamed for each defect. It also covers `orders`, with which of them are open and what's left to make, the skills in `crew` and the season's totals. Of Marta's remarks, it checks the facts, that whoever she calls slow is slow, and that she suggests no change that you've already made. Whether her advice would earn more isn't checked.
+Generated games are typed in and compared with a plain model of the workshop, in src/model.tests. That covers who walks back to whom and when, how long things take, which kind each toy is, and all that `report`, `defects`, `card` and `watch` print, including who's blamed for each defect. It also covers `orders`, with which of them are open and what's left to make, the skills in `crew` and the season's totals. Of Marta's remarks, it checks the facts, that whoever she calls slow is slow, that she says nothing of waiting when anyone at work has a limit, and that she suggests no change that you've already made. Whether her advice would earn more isn't checked.
 
-The model shares the game's hiring, orders, pace, slip rates and the mix's proportions, which have tests of their own. So do the commands, the orders' numbers, how an order drops off the list, and Marta's score. The other screens are only spot-checked.
+The model shares the game's hiring, orders, pace, slip rates and the mix's proportions, which have tests of their own. So do the commands, the orders' numbers, how an order drops off the list, and Marta's score. The other screens are only spot-checked. That a game with no limits plays as it did before there were any is tested on games recorded then, in src/main.tests.
 
 ## The code
 
