@@ -1,0 +1,22 @@
+# Reviews
+
+## 2027-01-07, at 541b595 (after `limit`)
+
+**No bug found.**
+
+### What was tried
+- 400 random seasons in the built game, with a new lineup, limits, list, mix and inspections each day. A separate script worked out the shelf, the queue and the coins from every job card, and checked the cards against the limits, the inspections, `report`, `defects` and `crew`. In every row of `watch`, the workers were in order and within their limits, with at most one toy to a bench.
+- 1,500 shifts planned to run late, since `watch` takes no time after 23:59. The latest ended at 21:39.
+- Copying Marta, which tied with her on 40 seeds, and the owner's 14 cases, which match byte for byte.
+- Changing the limits and the list after a shift, a limit on the last or only worker, and repeated, ambiguous and odd words and numbers.
+- The largest and smallest seeds, a CR LF line end, no last newline, a closed input, a folder as input, and piping one game into another.
+
+### For the owner to decide
+README.md or NOTES.md allows each of these, but they can cost a player. The examples are on day 1, and begin with `lineup dev ada effie cleo bo` unless they give another.
+
+1. **Marta's remark on returned toys points at a poor place to inspect.** With seed 1, `fill all` and `run`, the day makes -334, and she says "Inspecting after paint would have caught 10 of them." That day makes -122 with `inspect paint`, and 366 with her own `inspect wrap`. On all of seeds 1 to 20, wrap beat the bench that she named, and on two of them her bench did worse than no inspection. What she says is true, and the last ticket calls the remark right as it is.
+2. **The first worker can be paid to stand at the saw,** since an idle worker further along starts the toy. With seed 4, `fill all`, `inspect wrap` and `run`, which is Marta's own plan, Dev makes toys for 12 minutes and waits for 468. Neither the help nor README.md gives that rule.
+3. **A listed order can lose its bonus while the crew moves on to the mix,** since a faulty toy that isn't caught counts all shift. With seed 1, `fill 1 2`, `mix train` and `run`, the orders end 3 and 4 toys short, and 18 trains are started. The help warns of it.
+4. **Tonight's order can go short with its toys on the shelf.** With seed 1, `inspect wrap`, `fill 5` and `run`, order 1 gets 2 of its 24 tops, and 65 are kept for day 3. The help warns of this too.
+5. **Overtime is free, and limits can make a lot of it.** With seed 849, `lineup ada cleo effie bo dev`, the first four limited to sand, `mix train` and every bench inspected, the last toy comes off at 21:39 for the usual wages.
+6. **Nothing is saved.** `quit` or the end of input ends the season at once, and the only way back is to type it all again with the same seed.
