@@ -37,24 +37,37 @@ Without `--seed`, you get a new season. Type one command to a line:
 
 ## What's proved
 
-For any lineup, limits, list, mix, inspections and luck:
+These hold for any plan and any luck.
 
-- Workers keep their order along the line, and no bench ever has two toys. A worker moves at most one bench in a second, forward only with a toy and back only without one.
-- A handoff passes a toy unchanged to the next worker, at the same bench, and is recorded as it happened. No step's work is skipped or done twice.
-- The practice that a worker gains at a step is exactly their work at that step on the day's toys, and a day off adds none. Pace and care at a step depend on no other practice, and never get worse with more.
-- Nobody goes past their limit, or gains practice at a step beyond it. A worker only waits with a toy once its step is done and it has passed any inspection there, and only at their limit or while the way is blocked. Nobody waits with a toy at wrap.
-- Every slip is recorded as a defect, with the step being worked and the worker doing it, and nothing done to the toy afterward changes that record.
-- A toy has its whole inspection, after the work at that bench, before it's carried on or comes off. A toy with a defect is never carried past an inspection, and no other toy is scrapped.
-- The toys that come off in a shift are the ones that were started, each once. A finished toy stays as it was, and so does a day that has been worked.
-- Every toy with no defects is either on the shelf or has been delivered, once, and no other toy is. An order goes out once, on its day.
-- The queue has each open order once, with the listed ones first, in the list's order. In the evening the shelf is shared out along it, and an order that's due is sent just its share. No toy counts toward two orders, and none goes to an order while one ahead of it still needs it. An order is short only if every toy of its kind has been shared out.
-- A toy is started for the first listed order that's short, and for the mix only if none is. That counts the morning's shelf and all of the day's toys that haven't been scrapped, so the choice never depends on a defect that no inspection has found. The mix's pattern moves on only when it's used, and no toy is started after the bell.
-- The coins are the price of the toys delivered and the bonuses for whole orders, less wages, wood and the price of each returned toy. A faulty toy earns nothing.
-- The line never jams: in every second of a shift, someone gets on with something. Every shift ends, and the game finishes answering any line that's typed. How soon is only tested.
-- While the workshop is open, `run` is refused if the last worker in the lineup has a limit short of wrap, and for no other reason.
-- A command that's refused changes nothing, and only `run` changes the crew, the shelf or the coins.
+On the line:
 
-The proofs are about the game's own records, and stop short of the text that's read and printed. They take the tables of toys and workers as given. Indexes and arithmetic that the compiler couldn't prove safe are checked at run time, and it isn't proved that those checks never stop the game.
+- Workers never overtake one another, and no bench ever has two toys. A worker moves at most one bench in a second, forward only with a toy and back only without one.
+- A handoff passes a toy unchanged to the next worker, at the same bench, and is recorded as it happened. No work is skipped or done twice.
+- A worker's practice at a step grows by exactly the work that they do there, so a day off adds none. Practice never makes them slower or more careless at that step, and changes no other step.
+- Nobody goes past their limit, or gains practice at a step beyond it.
+- A worker with a toy is only counted as waiting at their limit or while the way is blocked, and never at wrap. By then the step is done, and the toy has passed any inspection there. It's only tested that a worker who stands idle with a toy is always counted as waiting.
+- Every slip leaves a defect that names the step and the worker, and that record never changes.
+- At a bench that you inspect, each toy has its whole inspection once the step is done. A toy with a defect never gets past it, and no other toy is scrapped.
+- Every toy that's started comes off the line in the same shift, once, and isn't changed afterward.
+- The line never jams: in every second, someone gets on with something. Every shift ends.
+
+Orders and coins:
+
+- The open orders form a queue, with each in it once. Those that you list with `fill` come first, in your order.
+- Each evening the shelf is shared out from the front of the queue, and each order gets what it needs of the toys that are left. So no toy counts toward two orders, and an order is short only if its kind has run out.
+- An order goes out once, on its day, with just its share.
+- Every finished toy with no defects is either on the shelf or has been delivered, once. No faulty toy is shelved or delivered.
+- A toy is started for the first listed order that's short. If none is, it's the mix's next toy. No toy is started from 16:00 on.
+- To see which orders are short during a shift, the game counts the morning's shelf and all of the day's toys that haven't been scrapped. So a defect that no inspection has found never changes which toy is started.
+- Your coins are the price of the toys delivered and the bonuses for whole orders, less wages, wood and the price of each returned toy.
+
+Commands:
+
+- No line that you type can hang the game. How soon it answers is only tested.
+- Until the season is over, `run` is refused if the last worker in the lineup has a limit short of wrap, and for no other reason.
+- A command that's refused changes nothing, and only `run` changes the crew, the shelf or the coins. A day that has been worked stays as it was.
+
+The proofs are about the game's own records. It's only tested that a shift is run with the plan that you typed, and that what's printed matches those records. The proofs take the tables of toys and workers as given. They don't rule out a crash: some indexes and arithmetic are checked as the game runs, and a failed check would stop it.
 
 ## What's only tested
 
