@@ -600,3 +600,59 @@ test "one limit can beat Marta, and none can be set after the season" with scena
   topics: List<Text> = ["Limit", "===", "  [", "The workshop", "Give"]
   scenarios.run(main, autostart: false, () => expect_game(7, typed, topics, printed))
 }
+
+test "Marta sends the player to wrap when toys come back" with scenarios {
+  typed = "lineup dev ada effie cleo bo\nfill all\nrun\n"
+  printed = """
+    Marta says
+      Dev waited 455 minutes. Fewer workers, or toys of a like size, would jam less.
+      13 toys came back. Inspecting after wrap would have caught them all.
+
+    === Day 2 of 7: -334 coins ===
+    """
+  topics: List<Text> = ["Marta says", "==="]
+  scenarios.run(main, autostart: false, () => expect_game(1, typed, topics, printed))
+}
+
+test "she does so whatever else is inspected, and a new plan doesn't change it" with scenarios {
+  typed = "lineup dev ada effie cleo bo\nfill all\ninspect paint\nrun\ninspect wrap\nreport\n"
+  printed = """
+    Marta says
+      Dev waited 426 minutes. Fewer workers, or toys of a like size, would jam less.
+      7 toys came back. Inspecting after wrap would have caught them all.
+
+    === Day 2 of 7: -122 coins ===
+
+    Marta says
+      Dev waited 426 minutes. Fewer workers, or toys of a like size, would jam less.
+      7 toys came back. Inspecting after wrap would have caught them all.
+    """
+  topics: List<Text> = ["Marta says", "==="]
+  scenarios.run(main, autostart: false, () => expect_game(1, typed, topics, printed))
+}
+
+test "three returned toys are worth a remark" with scenarios {
+  typed = "lineup ada cleo\nfill all\nrun\n"
+  printed = """
+    Marta says
+      3 toys came back. Inspecting after wrap would have caught them all.
+
+    === Day 2 of 7: 136 coins ===
+    """
+  topics: List<Text> = ["Marta says", "==="]
+  scenarios.run(main, autostart: false, () => expect_game(2, typed, topics, printed))
+}
+
+test "two returned toys aren't" with scenarios {
+  typed = "lineup ada cleo\nfill all\nrun\n"
+  printed = """
+    Toys
+              good  scrapped  returned
+      boats     20         .         2
+      trains     7         .         .
+
+    === Day 2 of 7: 223 coins ===
+    """
+  topics: List<Text> = ["Toys\n", "Marta says", "==="]
+  scenarios.run(main, autostart: false, () => expect_game(4, typed, topics, printed))
+}
