@@ -1,11 +1,14 @@
+import ./model { Choices }
 import ./plan { Plan }
 import ./season { Season }
 
-fn first_remarks(plan: Plan, seed: Int = 1) -> List<Text> {
+fn first_shift(plan: Plan, seed: Int) -> Shift {
   var season = Season(seed)
   season.work_a_day(plan)
-  remarks(season.days[0].shift)
+  season.days[0].shift
 }
+
+fn first_remarks(plan: Plan, seed: Int = 1) -> List<Text> { remarks(first_shift(plan, seed)) }
 
 test "Marta points out a quick worker who is stuck behind a slow one" {
   plan = Plan { lineup: [:ada, :bo, :cleo, :dev, :effie], mix: [24, 0, 19, 0], inspections: [] }
@@ -42,4 +45,15 @@ test "she says nothing of waiting if anyone at work has a limit, even one that h
 
   plan.limits[each(0..3)] = :wrap
   expect first_remarks(plan, seed: 5) == [returns]
+}
+
+test "a player who inspects just where she says gets no toy back" (seed: Int, choices: Choices) {
+  set_time_limit(120s)
+  plan = choices.plan()
+  said = first_remarks(plan, seed).join(" ")
+  named = Bench.all.filter(bench => said.contains(bench.name))
+  if named.is_empty() { return }
+
+  again = first_shift(Plan { ..plan, inspections: named }, seed)
+  expect again.line.finished.count(done => done.fate == :returned) == 0
 }

@@ -321,10 +321,27 @@ pub fn is_true_remark(diary: Diary, remark: Str) -> Bool {
 
   returned = diary.toys.filter(toy => toy.outcome == "returned")
   Bench.all.any(bench => {
-    caught = returned.count(toy => toy.slips().any(slip => Int(slip.bench) <= Int(bench)))
-    remark
-      == "{returned.size} toys came back. Inspecting after {bench.name} would have caught {caught} of them."
+    returned.all(toy => toy.slips().any(slip => Int(slip.bench) <= Int(bench)))
+      and remark
+        == "{returned.size} toys came back. Inspecting after {bench.name} would have caught them all."
   })
+}
+
+// What Marta's remarks should be about, in order, as the words that mark each one.
+pub fn topics(diary: Diary) -> List<Text> {
+  var words = List<Text>()
+  if diary.hands.all(hand => hand.furthest is none)
+      and diary.hands.any(hand => seconds_by_bench(diary, hand, "waiting").sum() >= 90 * 60) {
+    words.push("waited")
+  }
+
+  if diary.toys.count(toy => toy.outcome == "returned") >= 3 { words.push("came back") }
+  words
+}
+
+// Whether a remark keeps to Marta's own routine, in which she inspects at wrap and nowhere else.
+pub fn keeps_to_her_routine(remark: Str) -> Bool {
+  Bench.all.all(bench => bench == :wrap or not remark.contains(bench.name))
 }
 
 // Whether a remark suggests only changes that the player could make, and hasn't made already.

@@ -203,10 +203,14 @@ fn expect_the_truth(seed: Int, plans: [Plan]) {
 
     report = game.say("report")
     expect printed.starts_with(report)
-    (tables, remarks) = report.cut_text("Marta says")
+    (tables, advice) = report.cut_text("Marta says")
     expect squeezed(tables)
       == expected.shift_report(diary, day) + books.settle(diary, orders, day, plan.fill)
-    for remark in squeezed(remarks else "") {
+    remarks = squeezed(advice else "")
+    topics = expected.topics(diary)
+    expect remarks.size == topics.size
+    for nth, remark in remarks {
+      expect remark.contains(topics[nth]) and expected.keeps_to_her_routine(remark)
       expect expected.is_true_remark(diary, remark) and expected.is_news(diary, remark)
     }
 
