@@ -17,7 +17,8 @@
 10. No toy counts toward two orders, and an order never gets a toy that one ahead of it in the queue still needs.
 11. Which toy is started never depends on a defect that no inspection has found.
 12. Nobody carries a toy past their limit, or gains skill at a step beyond it.
-13. With no limits, a seed and its commands give the same shifts, reports and coins as they did before there were limits.
+13. With no limits, a seed and its commands give the same shifts, reports and coins as they did before there were limits, apart from Marta's remarks.
+14. Marta's remarks are true, and never go against her own routine: she names no bench but wrap.
 
 ## Other rules that a player would notice
 - A shift starts at 08:00 with everyone at the saw, and the bell is at 16:00. No toy is started after it, even for a short order. The crew finishes those on the line, for no extra wages.
@@ -46,6 +47,7 @@
 - Wood is paid for every toy started. A faulty toy that leaves the line comes back that evening, fills no order and costs its price.
 - Coins can go below zero, and the game goes on.
 - The seed decides which steps each worker knows at first, the orders and the slips. Nothing is saved.
+- When three or more toys come back, Marta says that inspecting after wrap would have caught them all, whatever else is inspected.
 - Marta calls a worker slow only if the one who waited behind them would do their day's work sooner, at the paces that `crew` shows that evening.
 - Marta makes no remark on waiting on a day when anyone working has a limit, even of wrap. Changing the limits afterward doesn't change that report.
 - Marta plays `fill all` with the opening mix, everyone from slowest to quickest, no limits, and `inspect wrap`. A player who copies her ties with her.

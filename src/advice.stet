@@ -61,12 +61,12 @@ fn seconds_lost(post: Post, other: Worker) -> Int {
 }
 
 fn on_returns(shift: Shift) -> Text? {
-  returned = shift.line.finished.filter(done => done.fate == :returned)
-  if returned.size < notable_returns { return none }
+  // No toy comes back from a line that inspects at wrap, so her remark is true, and is always news.
+  claim if shift.line.inspections.has(:wrap) {
+    result is none and every done in shift.line.finished { done.fate != :returned }
+  }
 
-  // A toy's defects are in the line's order, so an inspection at its first would have caught it.
-  firsts = returned.map(done => Int(done.toy.defects[0].bench)).sorted()
-  caught_by = firsts[firsts.size / 2]
-  caught = firsts.count(first => first <= caught_by)
-  "{returned.size} toys came back. Inspecting after {Bench.all[caught_by].name} would have caught {caught} of them."
+  returned = shift.line.finished.count(done => done.fate == :returned)
+  if returned < notable_returns { return none }
+  "{returned} toys came back. Inspecting after wrap would have caught them all."
 }

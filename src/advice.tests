@@ -14,7 +14,7 @@ test "Marta points out a quick worker who is stuck behind a slow one" {
   plan = Plan { lineup: [:ada, :bo, :cleo, :dev, :effie], mix: [24, 0, 19, 0], inspections: [] }
   expect first_remarks(plan) == [
     "Cleo waited 265 minutes. Quick hands are wasted behind slow ones like Dev's.",
-    "10 toys came back. Inspecting after sand would have caught 7 of them.",
+    "10 toys came back. Inspecting after wrap would have caught them all.",
   ]
 }
 

@@ -498,7 +498,7 @@ test "a limit only quiets Marta once its worker is in the lineup" with scenarios
 
     Marta says
       Bo waited 136 minutes. Quick hands are wasted behind slow ones like Ada's.
-      9 toys came back. Inspecting after sand would have caught 8 of them.
+      9 toys came back. Inspecting after wrap would have caught them all.
 
     Lineup: Dev > Bo > Cleo > Ada (wages 300)
 
@@ -506,12 +506,12 @@ test "a limit only quiets Marta once its worker is in the lineup" with scenarios
 
     Marta says
       Bo waited 136 minutes. Quick hands are wasted behind slow ones like Ada's.
-      9 toys came back. Inspecting after sand would have caught 8 of them.
+      9 toys came back. Inspecting after wrap would have caught them all.
 
     --- Report on day 2: the last toy came off at 16:37 ---
 
     Marta says
-      5 toys came back. Inspecting after drill would have caught 3 of them.
+      5 toys came back. Inspecting after wrap would have caught them all.
     """
   topics: List<Text> = ["Limit", "Lineup", "---", "Marta says"]
   scenarios.run(main, autostart: false, () => expect_game(5, typed, topics, printed))
@@ -529,7 +529,7 @@ test "a toy is held at a limit where it needs no work, even after the bell" with
       Bo        434           .       63        .        .               .
 
     Marta says
-      11 toys came back. Inspecting after sand would have caught 7 of them.
+      11 toys came back. Inspecting after wrap would have caught them all.
 
       08:32  Effie took over from Cleo at carve, 82% done
       08:41  Bo took over from Effie at drill, on the way past

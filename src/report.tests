@@ -73,6 +73,6 @@ test "a whole report" {
 
     Marta says
       Dev waited 371 minutes. Fewer workers, or toys of a like size, would jam less.
-      5 toys came back. Inspecting after oil would have caught 4 of them.
+      5 toys came back. Inspecting after wrap would have caught them all.
     """
 }
