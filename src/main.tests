@@ -656,3 +656,39 @@ test "two returned toys aren't" with scenarios {
   topics: List<Text> = ["Toys\n", "Marta says", "==="]
   scenarios.run(main, autostart: false, () => expect_game(4, typed, topics, printed))
 }
+
+test "Marta doesn't call Dev quick and Ada slow in her own lineup" with scenarios {
+  typed = "lineup dev ada effie cleo bo\nfill all\ninspect wrap\nrun\n"
+  printed = """
+    Marta says
+      Dev waited 246 minutes. Fewer workers, or toys of a like size, would jam less.
+
+    === Day 2 of 7: 451 coins ===
+    """
+  topics: List<Text> = ["Marta says", "==="]
+  scenarios.run(main, autostart: false, () => expect_game(6, typed, topics, printed))
+}
+
+test "nor in another lineup, where she asks just for fewer workers to make tops" with scenarios {
+  typed = "lineup dev ada bo cleo\nmix 1 tops\ninspect wrap\nrun\n"
+  printed = """
+    Marta says
+      Dev waited 167 minutes. Fewer workers would jam less.
+
+    === Day 2 of 7: -460 coins ===
+    """
+  topics: List<Text> = ["Marta says", "==="]
+  scenarios.run(main, autostart: false, () => expect_game(10, typed, topics, printed))
+}
+
+test "of two whom she ranks slower, she names the one who lost more time" with scenarios {
+  typed = "lineup dev cleo bo effie ada\nfill all\ninspect wrap\nrun\n"
+  printed = """
+    Marta says
+      Bo waited 161 minutes. Quick hands are wasted behind slow ones like Ada's.
+
+    === Day 2 of 7: 239 coins ===
+    """
+  topics: List<Text> = ["Marta says", "==="]
+  scenarios.run(main, autostart: false, () => expect_game(5, typed, topics, printed))
+}
