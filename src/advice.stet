@@ -1,5 +1,5 @@
 // Marta's remarks on a shift, which point the player at what cost the most.
-import ./crew { Worker }
+import ./crew { Person, Worker }
 import ./line { Post }
 import ./shift { Shift, to_minutes }
 import ./workshop { Bench, Kind }
@@ -39,12 +39,32 @@ fn has_several_kinds(shift: Shift) -> Bool {
   Kind.all.count(kind => shift.line.finished.any(done => done.toy.kind == kind)) > 1
 }
 
+// Whether `one` comes before `other` in Marta's own lineup, which runs from slowest to quickest.
+spec fn ranks_slower(one: Person, other: Person) -> Bool {
+  ranking: [Person; 5] = [:dev, :ada, :effie, :cleo, :bo]
+  any low in 0..5, high in low + 1..5 { ranking[low] == one and ranking[high] == other }
+}
+
 // Returns whoever held up `waiter` by being slower, if any of those ahead did.
 fn slow_hands(ahead: [Post], waiter: Worker) -> Post? {
   // Nobody is called slow unless they were the slower one at a step that they worked on today.
   claim if result is some(slow) {
     any step: Bench {
       slow.work_today(step) > 0 and slow.worker.pace(step) < waiter.pace(step)
+    }
+  }
+
+  // She names whoever lost the most time of those whom she ranks slower, if any lost enough.
+  claim if result is some(slow) {
+    ahead.has(slow)
+      and ranks_slower(slow.worker.person, waiter.person)
+      and seconds_lost(slow, waiter) >= notable_lag
+  }
+
+  claim every post in ahead {
+    if ranks_slower(post.worker.person, waiter.person)
+        and seconds_lost(post, waiter) >= notable_lag {
+      result is some(slow) and seconds_lost(slow, waiter) >= seconds_lost(post, waiter)
     }
   }
 

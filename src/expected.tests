@@ -355,10 +355,17 @@ pub fn is_news(diary: Diary, remark: Str) -> Bool {
     .any(((_, bench, doing)) => doing == "inspecting" and remark.contains("after {bench.name}"))
 }
 
-// Marta may only call someone slow who is, and has to if anyone ahead of the waiter plainly is.
+// Where Marta ranks them, counting from the slowest.
+fn Hand.rank(self) -> Int {
+  ["Dev", "Ada", "Effie", "Cleo", "Bo"].find(@title()) else panic("she ranks everyone")
+}
+
+// Of those ahead of the waiter whom she ranks slower, Marta may only call one slow who is, and has
+// to if any plainly is. She may call nobody else slow.
 fn is_fair_advice(diary: Diary, waiter: Int, remark: Str) -> Bool {
-  lags =
-    diary.hands[waiter + 1..].map(hand => (hand.title(), lag(diary, hand, diary.hands[waiter])))
+  lags = diary.hands[waiter + 1..]
+    .filter(hand => hand.rank() < diary.hands[waiter].rank())
+    .map(hand => (hand.title(), lag(diary, hand, diary.hands[waiter])))
   if remark.contains("slow ones") {
     lags.any(((name, seconds)) => seconds > 0.0 and remark.ends_with("like {name}'s."))
   } else {

@@ -3,7 +3,7 @@ import ./crew { hire }
 import ./expected { squeezed }
 import ./model { Choices, Diary }
 import ./orders { draw_orders }
-import ./plan { Fill, Limits, Lineup, Mix, Share }
+import ./plan { Fill, Limits, Lineup, Mix, Share, no_limits }
 import ./workshop { Bench, Kind, kind_count }
 
 type Move =
@@ -284,8 +284,17 @@ test "the same goes for a whole season with new limits each day" {
   expect_the_truth(4, week.map(limits => Plan { lineup, limits, mix: [2, 1, 1, 1], inspections }))
 }
 
+test "the same goes for any day with no limits, when Marta may speak of waiting" (
+  seed: Int,
+  choices: Choices,
+) {
+  set_time_limit(120s)
+  expect_the_truth(seed, [Plan { ..choices.plan(), limits: no_limits }])
+}
+
 test "the same goes for a full line in order of speed, which makes one kind of toy" {
   var mix: [Share; kind_count] = [0; kind_count]
   mix[each(0..kind_count)] = 1
-  expect_the_truth(1, [Plan { lineup: [:dev, :ada, :effie, :cleo, :bo], mix, inspections: [] }])
+  plan = Plan { lineup: [:dev, :ada, :effie, :cleo, :bo], mix, inspections: [] }
+  expect_the_truth(each(1, 6, 10), [plan])
 }
