@@ -18,7 +18,7 @@
 11. Which toy is started never depends on a defect that no inspection has found.
 12. Nobody carries a toy past their limit, or gains skill at a step beyond it.
 13. With no limits, a seed and its commands give the same shifts, reports and coins as they did before there were limits, apart from Marta's remarks.
-14. Marta's remarks are true, and never go against her own routine: she names no bench but wrap.
+14. Marta's remarks are true, and never go against her own routine: she names no bench but wrap, and calls nobody slow whom she ranks quicker than the one who waited.
 
 ## Other rules that a player would notice
 - A shift starts at 08:00 with everyone at the saw, and the bell is at 16:00. No toy is started after it, even for a short order. The crew finishes those on the line, for no extra wages.
@@ -48,7 +48,9 @@
 - Coins can go below zero, and the game goes on.
 - The seed decides which steps each worker knows at first, the orders and the slips. Nothing is saved.
 - When three or more toys come back, Marta says that inspecting after wrap would have caught them all, whatever else is inspected.
-- Marta calls a worker slow only if the one who waited behind them would do their day's work sooner, at the paces that `crew` shows that evening.
+- Marta remarks on whoever waited longest, if that's 90 minutes or more.
+- She ranks the crew Dev, Ada, Effie, Cleo, Bo, from slowest to quickest.
+- She calls a worker slow only if they were ahead of the one who waited, she ranks them slower, and the one who waited would do their day's work at least a minute sooner, at the paces that `crew` shows that evening. Of several, she names the one who lost the most time. If there's nobody, she suggests fewer workers.
 - Marta makes no remark on waiting on a day when anyone working has a limit, even of wrap. Changing the limits afterward doesn't change that report.
 - Marta plays `fill all` with the opening mix, everyone from slowest to quickest, no limits, and `inspect wrap`. A player who copies her ties with her.
 - The verdict is one star for half of Marta's coins, two for four fifths and three for beating her.

@@ -35,6 +35,8 @@ Without `--seed`, you get a new season. Type one command to a line:
 | `defects`, `card` | Trace each defect to its step, and show who did what to one toy. |
 | `watch` | Replays half an hour of the line, a minute to a row. |
 
+Marta may add a remark to the report, on waiting or on toys that came back. Her remarks are rules of thumb, and following them may not earn more.
+
 ## What's proved
 
 These hold for any plan and any luck.

@@ -68,7 +68,8 @@ fn slow_hands(ahead: [Post], waiter: Worker) -> Post? {
     }
   }
 
-  slowest = try ahead.max_by(post => seconds_lost(post, waiter))
+  slower = ahead.filter(post => post.worker.person.speed < waiter.person.speed)
+  slowest = try slower.max_by(post => seconds_lost(post, waiter))
   if seconds_lost(slowest, waiter) >= notable_lag { slowest } else { none }
 }
 
