@@ -141,6 +141,22 @@ test "the help explains limit" {
   expect game.say("help").contains(each("limit bo sand", "limit none", "free to reach wrap"))
 }
 
+const readme: [u8] = embed "../README.md"
+
+test "the help and the README both give the rules that can cost coins, or the season" {
+  var game = Game { seed: 1, season: Season(1), martas_coins: 3000 }
+  page: Text = each(game.say("help"), readme.utf8_lossy())
+  rule = each(
+    "the one furthest along the lineup starts the toy",
+    "the first may get little to do",
+    "The mix can't be turned off",
+    "left after day 7 are worth nothing",
+    "The game isn't saved",
+    "ends the season for good",
+  )
+  expect squeezed(page).join(" ").contains(rule)
+}
+
 fn Game.type_in(edit self, plan: Plan) {
   _ = @say("lineup " + plan.lineup.map(person => person.name).join(" "))
   limits = Person.all.filter_map(
