@@ -157,6 +157,22 @@ test "the help and the README both give the rules that can cost coins, or the se
   expect squeezed(page).join(" ").contains(rule)
 }
 
+test "the help speaks of everything that a day charges the player for" (
+  seed: Int,
+  choices: Choices,
+) {
+  set_time_limit(120s)
+  var game = Game { seed, season: Season(seed), martas_coins: 3000 }
+  game.type_in(choices.plan())
+  (_, some(rest)) = game.say("run").cut_text("\nCoins\n") else panic("the report has the coins")
+  (entries, _) = rest.cut_text("The day's profit")
+  help = game.say("help").lower_ascii()
+  for charge in squeezed(entries).filter(entry => entry.contains(" -")) {
+    // The first letters are enough, so that "an apology" can stand for "Apologies".
+    expect help.contains(" " + charge[..4].lower_ascii())
+  }
+}
+
 fn Game.type_in(edit self, plan: Plan) {
   _ = @say("lineup " + plan.lineup.map(person => person.name).join(" "))
   limits = Person.all.filter_map(
