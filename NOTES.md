@@ -22,7 +22,6 @@
 
 ## Other rules that a player would notice
 - A shift starts at 08:00 with everyone at the saw, and the bell is at 16:00. No toy is started after it, even for a short order. The crew finishes those on the line, for no extra wages.
-- When several empty-handed workers are at the saw, the one furthest along the lineup starts the toy. So on a crowded line the first can be paid for a whole shift and never touch one.
 - Walking back takes 10 seconds a bench. Carrying a toy on, picking it up or putting it down takes one.
 - Waiting is standing with a finished step while the way is blocked or at one's limit, or empty-handed with nothing to take. Tidying is having nothing left to take after the bell.
 - A toy visits every bench, even one where it needs no work, and can be inspected there.
@@ -43,10 +42,9 @@
 - In the evening the shelf is shared out, with the day's good toys. An order due that night is sent just its share, even if toys stay on the shelf for a later order that's ahead of it, and the rest of it lapses.
 - `to make` is how short an order is when the shelf is shared out along the queue. The rows of `orders`, and of the report's coins, stay in number order.
 - On a day with a list, the report gives the toys started for each listed order and for the mix, and how short each order is that evening. Changing the list afterward doesn't change it.
-- Spare good toys stay on the shelf for later orders, and are worth nothing after day 7.
-- Wood is paid for every toy started. A faulty toy that leaves the line comes back that evening, fills no order and costs its price.
+- A faulty toy that leaves the line comes back that evening, fills no order and costs its price.
 - Coins can go below zero, and the game goes on.
-- The seed decides which steps each worker knows at first, the orders and the slips. Nothing is saved.
+- The seed decides which steps each worker knows at first, the orders and the slips.
 - When three or more toys come back, Marta says that inspecting after wrap would have caught them all, whatever else is inspected.
 - Marta remarks on whoever waited longest, if that's 90 minutes or more.
 - She ranks the crew Dev, Ada, Effie, Cleo, Bo, from slowest to quickest.
@@ -54,4 +52,4 @@
 - Marta makes no remark on waiting on a day when anyone working has a limit, even of wrap. Changing the limits afterward doesn't change that report.
 - Marta plays `fill all` with the opening mix, everyone from slowest to quickest, no limits, and `inspect wrap`. A player who copies her ties with her.
 - The verdict is one star for half of Marta's coins, two for four fifths and three for beating her.
-- A mistaken command is explained on standard output and changes nothing. The end of input ends the game.
+- A mistaken command is explained on standard output and changes nothing.

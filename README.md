@@ -35,6 +35,12 @@ Without `--seed`, you get a new season. Type one command to a line:
 | `defects`, `card` | Trace each defect to its step, and show who did what to one toy. |
 | `watch` | Replays half an hour of the line, a minute to a row. |
 
+Some rules can cost you coins, or the season:
+
+- When several empty-handed workers are at the saw, the one furthest along the lineup starts the toy. So the first may get little to do, and is still paid full wages.
+- The mix can't be turned off: whenever no listed order is short, toys are started for it until the bell at 16:00. You pay for the wood of every toy that's started. Spare toys stay on the shelf for later orders, but any left after day 7 are worth nothing.
+- The game isn't saved, so `quit`, or the end of input, ends the season for good.
+
 Marta may add a remark to the report, on waiting or on toys that came back. Her remarks are rules of thumb, and following them may not earn more.
 
 ## What's proved

@@ -43,6 +43,9 @@ pub fn help() -> Text {
       card 12               who did what to toy 12
       watch 10:30           half an hour of the line, minute by minute
 
+    When several empty-handed workers are at the saw, the one furthest along the lineup
+    starts the toy. So the first may get little to do, and is still paid full wages.
+
     At their limit, a worker does the step and any inspection, and then waits with the
     toy until it's taken over. Nobody takes over from the last worker, who has to be
     free to reach wrap. New limits replace all the old ones: limit bo sand dev saw
@@ -54,6 +57,12 @@ pub fn help() -> Text {
     order can go short for a later one that's ahead of it. Each toy is started for the
     first listed order that's short. A scrapped toy is replaced until the bell, but
     returned toys come back in the evening, too late to be replaced.
+
+    The mix can't be turned off: whenever no listed order is short, toys are started for
+    it until the bell. You pay for the wood of every toy that's started. Spare toys stay
+    on the shelf for later orders, but any left after day {day_count} are worth nothing.
+
+    The game isn't saved, so quit, or the end of input, ends the season for good.
     """
 }
 
