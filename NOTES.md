@@ -1,8 +1,7 @@
 # Notes
 
 ## Open questions about the spec
-1. What should happen when the last worker in the lineup has a limit short of wrap? Nobody could take their toy over, so the shift would never end (rule 8), and carrying it on would break rule 12. For now `run` refuses that plan, which keeps both rules. `limit` and `lineup` still accept it, so they can be typed in either order.
-2. Does a limit of wrap stop Marta's remark on waiting? It holds nobody back, but the plan shows it as a limit, so for now it does.
+None.
 
 ## Rules that must always hold
 1. Workers never overtake one another, and move one bench at a time.
@@ -31,7 +30,7 @@
 - At their limit a worker does the step and any inspection, scraps a toy that fails, and holds any other until it's taken over. It can still be taken over sooner. A limit of wrap holds nobody back.
 - Limits are shown in alphabetical order. The plan has them under the lineup, but only while there are any.
 - `limit` refuses, in this order: no words or an odd number of them, apart from `none`; the first word from the left that's unknown, ambiguous or a worker already named; a closed workshop.
-- `run` is refused while the last worker in the lineup has a limit short of wrap, even one who works alone.
+- `run` is refused while the last worker in the lineup has a limit short of wrap, even one who works alone. `limit` and `lineup` still accept that plan, so they can be typed in either order.
 - Skill is kept for each step, whatever the toy. Pace rises from 60% toward 140% of a worker's speed, and slips fall toward a tenth.
 - A share in the mix is a whole number from 0 to 999. The kinds are spread evenly, and the pattern starts afresh each morning. It moves on only when a toy is started for the mix.
 - Two orders fall due each day, and are numbered 1 to 14 as they do. An order is open from two days ahead until it goes out.

@@ -692,3 +692,23 @@ test "of two whom she ranks slower, she names the one who lost more time" with s
   topics: List<Text> = ["Marta says", "==="]
   scenarios.run(main, autostart: false, () => expect_game(5, typed, topics, printed))
 }
+
+test "run refuses a last worker's limit, and one of wrap keeps Marta quiet" with scenarios {
+  typed = "lineup ada cleo\nlimit cleo paint\nrun\nlineup cleo ada\nlimit ada wrap\nrun\n"
+  printed = """
+    Limit: Cleo to paint
+
+    Cleo is last in the lineup, so no toy could get past paint. Change the limit or the lineup.
+
+    Limit: Ada to wrap
+
+    Minutes spent
+            making  inspecting  walking  waiting  tidying  waited most at
+      Cleo     298           .       13      184        2           drill
+      Ada      486           .       12        .        .               .
+
+    === Day 2 of 7: -106 coins ===
+    """
+  topics: List<Text> = ["Limit", "Cleo is", "Minutes", "Marta says", "==="]
+  scenarios.run(main, autostart: false, () => expect_game(3, typed, topics, printed))
+}
