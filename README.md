@@ -69,6 +69,11 @@ Orders and coins:
 - To see which orders are short during a shift, the game counts the morning's shelf and all of the day's toys that haven't been scrapped. So a defect that no inspection has found never changes which toy is started.
 - Your coins are the price of the toys delivered and the bonuses for whole orders, less wages, wood and the price of each returned toy.
 
+Marta's remarks:
+
+- She only calls someone slow if she ranks them slower than the one who waited, and they were slower at a step that they worked on that day. Finding who waited longest, and who was ahead of them, is only tested.
+- No toy comes back on a day when you inspect after wrap, and she then says nothing of returns. That she names no other bench is only tested.
+
 Commands:
 
 - No line that you type can hang the game. How soon it answers is only tested.
@@ -79,9 +84,9 @@ The proofs are about the game's own records. It's only tested that a shift is ru
 
 ## What's only tested
 
-Generated games are typed in and compared with a plain model of the workshop, in src/model.tests. That covers who walks back to whom and when, how long things take, which kind each toy is, and all that `report`, `defects`, `card` and `watch` print, including who's blamed for each defect. It also covers `orders`, with which of them are open and what's left to make, the skills in `crew` and the season's totals. Of Marta's remarks, it checks the facts, that whoever she calls slow is slow, that she says nothing of waiting when anyone at work has a limit, and that she suggests no change that you've already made. Whether her advice would earn more isn't checked.
+Generated games are typed in and compared with a plain model of the workshop, in src/model.tests. That covers who walks back to whom and when, how long things take, which kind each toy is, and all that `report`, `defects`, `card` and `watch` print, including who's blamed for each defect. It also covers `orders`, with which of them are open and what's left to make, the skills in `crew` and the season's totals. Of Marta's remarks, it checks when she makes them, the facts, that she keeps to her own bench and her own ranking, that she says nothing of waiting when anyone at work has a limit, and that she suggests no change that you've already made. Whether her advice would earn more isn't checked.
 
-The model shares the game's hiring, orders, pace, slip rates and the mix's proportions, which have tests of their own. So do the commands, the orders' numbers, how an order drops off the list, and Marta's score. The other screens are only spot-checked. That a game with no limits plays as it did before there were any is tested on games recorded then, in src/main.tests.
+The model shares the game's hiring, orders, pace, slip rates and the mix's proportions, which have tests of their own. So do the commands, the orders' numbers, how an order drops off the list, and Marta's score. The help is checked for the rules under "Playing" that can cost you, and for a word on each thing that a day charges for. The other screens are only spot-checked. That a game with no limits plays as it did before there were any, apart from Marta's remarks, is tested on games recorded then, in src/main.tests.
 
 ## The code
 
