@@ -1,14 +1,8 @@
+import ./helpers { first_day }
 import ./model { Choices }
 import ./plan { Plan }
-import ./season { Season }
 
-fn first_shift(plan: Plan, seed: Int) -> Shift {
-  var season = Season(seed)
-  season.work_a_day(plan)
-  season.days[0].shift
-}
-
-fn first_remarks(plan: Plan, seed: Int = 1) -> List<Text> { remarks(first_shift(plan, seed)) }
+fn first_remarks(plan: Plan, seed: Int = 1) -> List<Text> { remarks(first_day(plan, seed).shift) }
 
 test "Marta points out a quick worker who is stuck behind a slow one" {
   plan = Plan { lineup: [:ada, :bo, :cleo, :dev, :effie], mix: [24, 0, 19, 0], inspections: [] }
@@ -54,6 +48,6 @@ test "a player who inspects just where she says gets no toy back" (seed: Int, ch
   named = Bench.all.filter(bench => said.contains(bench.name))
   if named.is_empty() { return }
 
-  again = first_shift(Plan { ..plan, inspections: named }, seed)
+  again = first_day(Plan { ..plan, inspections: named }, seed).shift
   expect again.line.finished.count(done => done.fate == :returned) == 0
 }

@@ -1,16 +1,7 @@
+import ./helpers { first_day }
 import ./plan { Plan }
-import ./season { Season }
 
-fn sample_shift() -> Shift {
-  var season = Season(1)
-  season.work_a_day(Plan {
-    lineup: [:effie, :cleo, :bo],
-    mix: [24, 0, 19, 0],
-    inspections: [:sand],
-  })
-
-  season.days[0].shift
-}
+const sample_plan = Plan { lineup: [:effie, :cleo, :bo], mix: [24, 0, 19, 0], inspections: [:sand] }
 
 test "a symbol says who it is, what they hold and what they're doing" {
   bo = Sighting { person: :bo, bench: :saw, toy_number: 7, activity: :making }
@@ -19,7 +10,7 @@ test "a symbol says who it is, what they hold and what they're doing" {
 }
 
 test "every minute of a shift can be watched, and shows the workers in the lineup's order" {
-  shift = sample_shift()
+  shift = first_day(sample_plan).shift
   minutes = shift.seconds.ceil_div(60)
   expect show_replay(shift, -1) is none and show_replay(shift, minutes) is none
   for from in 0..minutes {

@@ -1,12 +1,6 @@
 import ./crew { Person }
+import ./helpers { first_day }
 import ./plan { Plan }
-import ./season { Season }
-
-fn first_day(plan: Plan) -> Day {
-  var season = Season(1)
-  season.work_a_day(plan)
-  season.days[0]
-}
 
 test "a worker alone has no handoffs, never waits, and learns only the steps that tops have" {
   day = first_day(Plan { lineup: [:effie], mix: [1, 0, 0, 0], inspections: [] })

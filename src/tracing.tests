@@ -1,19 +1,14 @@
+import ./helpers { first_day }
 import ./plan { Plan }
-import ./season { Season }
 
-fn sample_shift() -> Shift {
-  var season = Season(1)
-  season.work_a_day(Plan {
-    lineup: [:dev, :ada, :effie, :cleo, :bo],
-    mix: [24, 0, 19, 0],
-    inspections: [:sand],
-  })
-
-  season.days[0].shift
+const sample_plan = Plan {
+  lineup: [:dev, :ada, :effie, :cleo, :bo],
+  mix: [24, 0, 19, 0],
+  inspections: [:sand],
 }
 
 test "a job card shows each worker's part of each step, and what went wrong" {
-  expect show_card(sample_shift(), 4) == """
+  expect show_card(first_day(sample_plan).shift, 4) == """
     Job card for horse #4, in minutes' worth of work
               saw  carve  drill  sand  glue  paint  oil  wrap
       Effie  4.00      .      .     .     .      .    .     .
@@ -29,14 +24,14 @@ test "a job card shows each worker's part of each step, and what went wrong" {
 }
 
 test "every toy has a card, and no other number does" {
-  shift = sample_shift()
+  shift = first_day(sample_plan).shift
   for number in -1..100 {
     expect (show_card(shift, number) is not none) == (1 <= number <= shift.line.started)
   }
 }
 
 test "every defect is listed with its cause" {
-  shift = sample_shift()
+  shift = first_day(sample_plan).shift
   listing = show_defects(shift)
   expect listing.lines().size == 1 + shift.line.finished.sum(done => done.toy.defects.size)
   expect listing.lines()[1]
