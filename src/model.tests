@@ -54,6 +54,12 @@ pub fn queued_orders(all: [Order], today: Int, fill: Fill) -> List<Order> {
   queue
 }
 
+// Returns what's left of the list once the orders that are due `today` have gone out.
+pub fn fill_after(all: [Order], today: Int, fill: Fill) -> Fill {
+  :only(numbers) = fill else return :all
+  :only(numbers.filter(number => all[number - 1].due > today))
+}
+
 // Gives each toy to the first order that still needs it, and returns how many each order lacks, by
 // its number.
 pub fn lacking(toys: [Kind], queue: [Order]) -> Map<Int, Int> {
