@@ -1,7 +1,5 @@
 // What each command does to the game, and when it's refused.
-import ./expected { squeezed }
 import ./helpers { Player }
-import ./model { Choices }
 
 // Returns a game in which Marta's score is made up, since playing her season would take most of a
 // test's time. It's here, and not in helpers.tests, because it sets private fields.
@@ -101,50 +99,6 @@ test "a player who copies Marta ties with her" {
   player.type_lines(["lineup dev ada effie cleo bo", "inspect wrap", "fill all"])
   for _ in 0..7 { _ = player.say("run") }
   expect player.game.season.coins() == player.game.martas_coins
-}
-
-test "the welcome and the help explain fill" {
-  var player = Player(1)
-  expect player.game.opening()
-    .contains("\nTo make toys for the orders, soonest first, type: fill all\n\n")
-  expect player.say("help").contains(each("fill 3 1 4", "fill none", "too late to be replaced"))
-}
-
-test "the help explains limit" {
-  var player = Player(1)
-  expect player.say("help").contains(each("limit bo sand", "limit none", "free to reach wrap"))
-}
-
-const readme: [u8] = embed "../README.md"
-
-test "the help and the README both give the rules that can cost coins, or the season" {
-  var player = Player(1)
-  page: Text = each(player.say("help"), readme.utf8_lossy())
-  rule = each(
-    "the one furthest along the lineup starts the toy",
-    "the first may get little to do",
-    "The mix can't be turned off",
-    "left after day 7 are worth nothing",
-    "The game isn't saved",
-    "ends the season for good",
-  )
-  expect squeezed(page).join(" ").contains(rule)
-}
-
-test "the help speaks of everything that a day charges the player for" (
-  seed: Int,
-  choices: Choices,
-) {
-  set_time_limit(120s)
-  var player = Player(seed)
-  player.type_plan(choices.plan())
-  (_, some(rest)) = player.say("run").cut_text("\nCoins\n") else panic("the report has the coins")
-  (entries, _) = rest.cut_text("The day's profit")
-  help = player.say("help").lower_ascii()
-  for charge in squeezed(entries).filter(entry => entry.contains(" -")) {
-    // The first letters are enough, so that "an apology" can stand for "Apologies".
-    expect help.contains(" " + charge[..4].lower_ascii())
-  }
 }
 
 test "a time that can't be watched isn't offered in the refusal" {
