@@ -63,6 +63,8 @@ test "a mistake is explained" {
     == "There's no worker \"zed\". Choose from ada, bo, cleo, dev, effie."
   expect refusal("inspect sa") == "\"sa\" could be saw or sand."
   expect refusal("inspect") == "Name the benches, as in: inspect sand wrap (or: inspect none)"
+  expect refusal("mix 2 t") == "\"t\" could be tops or trains."
+  expect refusal("mix none") == "There's no toy \"none\". Choose from tops, boats, horses, trains."
   expect refusal("mix 1 top 2 tops") == "The mix names tops twice."
 }
 

@@ -5,6 +5,17 @@ import ./helpers { Player }
 // test's time. It's here, and not in helpers.tests, because it sets private fields.
 pub fn quick_game(seed: Int) -> Game { Game { seed, season: Season(seed), martas_coins: 3000 } }
 
+fn opening_plan_with(limit_line: Str) -> Text {
+  """
+    The plan
+      Lineup: Ada > Bo > Cleo > Dev > Effie (wages 350)
+      {limit_line}
+      Fill: none
+      Mix: 1 top, 1 boat, 1 horse, 1 train
+      Inspect: none
+    """
+}
+
 test "every command gets an answer, whatever the plan and the seed" (
   seed: Int,
   typed: List<Command>,
@@ -40,6 +51,55 @@ test "the last shift can still be studied after the season, but the plan is clos
   expect player.say("limit bo saw bo saw") == "Bo can't have two limits."
 }
 
+test "the lineup, the mix and the inspections are confirmed, and a mistake leaves them alone" {
+  var player = Player(2)
+  expect player.say("LINEUP e, C b") == "Lineup: Effie > Cleo > Bo (wages 260)"
+  expect player.game.answer("") is none and player.game.answer(" , ") is none
+  expect player.say("mix ho 3 to 0 b") == "Mix: 3 tops, 1 horse"
+  expect player.say("inspect w san wrap") == "Inspect: after sand, wrap"
+
+  // commands.tests has the words of these refusals.
+  for mistake in [
+    "dance", "run 3", "lineup", "lineup ada bo a", "mix 0 tops", "mix tops 2", "mix 1000 tops",
+    "mix 2 t", "mix 1 top 2 tops", "mix none", "inspect",
+  ] {
+    expect commands.parse(mistake) fails Refusal { .. }
+    _ = player.say(mistake)
+  }
+
+  expect player.say("plan") == """
+    The plan
+      Lineup: Effie > Cleo > Bo (wages 260)
+      Fill: none
+      Mix: 3 tops, 1 horse
+      Inspect: after sand, wrap
+    """
+  expect player.say("inspect none") == "Inspect: none"
+}
+
+test "a list is confirmed or refused, and a refusal leaves it alone" {
+  var player = Player(1)
+  expect player.say("fill 3, 1 4") == "Fill: 3, 1, 4"
+  plan = player.say("plan")
+  expect plan == """
+    The plan
+      Lineup: Ada > Bo > Cleo > Dev > Effie (wages 350)
+      Fill: 3, 1, 4
+      Mix: 1 top, 1 boat, 1 horse, 1 train
+      Inspect: none
+    """
+
+  usage = "Give the orders' numbers, as in: fill 3 1 (or: fill all, fill none)"
+  for line in ["fill", "fill tops", "fill all 2"] { expect player.say(line) == usage }
+  expect player.say("fill 9 2 9") == "The list names order 9 twice."
+  expect player.say("fill 1 7") == "The open orders are numbered 1 to 6."
+  expect player.say("fill 0") == "The open orders are numbered 1 to 6."
+  expect player.say("plan") == plan
+
+  expect player.say("FILL ALL") == "Fill: all"
+  expect player.say("fill none") == "Fill: none"
+}
+
 test "only open orders can be listed, and each drops off once it has gone out" {
   var player = Player(1)
   expect player.say("fill 3 1 6") == "Fill: 3, 1, 6"
@@ -58,6 +118,39 @@ test "changing the list doesn't change the last report" {
   expect report.contains("Order 4, The Children's Ward")
   expect player.say(each("fill none", "fill all", "fill 5 4")).starts_with("Fill:")
   expect player.say("report") == report
+}
+
+test "limits are confirmed in alphabetical order, and replace the old ones" {
+  var player = Player(2)
+  expect player.say("limit dev saw bo sand") == "Limit: Bo to sand, Dev to saw"
+  expect player.say("plan") == opening_plan_with("Limit: Bo to sand, Dev to saw")
+  expect player.say("LIMIT C, gl") == "Limit: Cleo to glue"
+  expect player.say("plan") == opening_plan_with("Limit: Cleo to glue")
+  expect player.say("limit none") == "Limit: none"
+  expect player.say("plan") == """
+    The plan
+      Lineup: Ada > Bo > Cleo > Dev > Effie (wages 350)
+      Fill: none
+      Mix: 1 top, 1 boat, 1 horse, 1 train
+      Inspect: none
+    """
+}
+
+test "a mistake in a limit is explained, and leaves the old ones alone" {
+  var player = Player(3)
+  expect player.say("limit bo glue") == "Limit: Bo to glue"
+
+  usage = "Give each worker and a bench, as in: limit bo sand (or: limit none)"
+  workers = "Choose from ada, bo, cleo, dev, effie."
+  benches = "Choose from saw, carve, drill, sand, glue, paint, oil, wrap."
+  for line in ["limit", "limit bo", "limit zed sand dev"] { expect player.say(line) == usage }
+  expect player.say("limit zed sand") == "There's no worker \"zed\". {workers}"
+  expect player.say("limit none sand") == "There's no worker \"none\". {workers}"
+  expect player.say("limit bo lathe") == "There's no bench \"lathe\". {benches}"
+  expect player.say("limit bo sa") == "\"sa\" could be saw or sand."
+  expect player.say("limit bo sand b lathe") == "Bo can't have two limits."
+  expect player.say("limit bo lathe bo sand") == "There's no bench \"lathe\". {benches}"
+  expect player.say("plan") == opening_plan_with("Limit: Bo to glue")
 }
 
 test "limits stand from day to day, at work or at home, until they're all replaced" {

@@ -1,5 +1,5 @@
 // These tests run the real main on a simulated machine.
-import server/scenarios { run_command }
+import server/scenarios { CommandResult, run_command }
 
 // Returns what the game prints after its opening.
 fn replies(input: Str) -> Text {
@@ -29,6 +29,36 @@ test "each part of the plan is confirmed, and a mistake leaves it alone" with sc
   })
 }
 
+test "main prints the opening and then each answer, with a blank line after each" with scenarios {
+  typed: List<Text> = [
+    "help",
+    "toys",
+    "lineup dev ada effie cleo bo",
+    "limit effie sand",
+    "fill 2 1",
+    "mix 3 tops 1 train",
+    "inspect sand wrap",
+    "plan",
+    "run",
+    "orders",
+    "crew",
+    "report",
+    "defects",
+    "card 4",
+    "watch 10:30",
+    "dance",
+    "quit",
+  ]
+  var game = Game(7), printed = game.opening() + "\n\n"
+  for line in typed {
+    printed += (game.answer(line) else panic("the line isn't blank")) + "\n\n"
+  }
+
+  scenarios.run(main, autostart: false, () => {
+    expect run_command("--seed 7", input: typed.join("\n")) == CommandResult { stdout: printed }
+  })
+}
+
 test "nothing is read after quit" with scenarios {
   scenarios.run(main, autostart: false, () => {
     expect replies("quit\nrun\n")
@@ -49,7 +79,9 @@ test "a seed repeats a game, and has to be a number" with scenarios {
   scenarios.run(main, autostart: false, () => {
     first = run_command("--seed 5", input: "run\n")
     expect first == run_command("--seed 5", input: "run\n")
-    expect run_command("--seed holly").exit_code == 2
+
+    refused = run_command("--seed holly", input: "run\n")
+    expect refused.exit_code == 2 and refused.stdout == "" and refused.stderr.contains("integer")
   })
 }
 
@@ -60,43 +92,6 @@ fn expect_game(seed: Int, typed: Str, topics: [Text], printed: Str) {
   (_, some(replies)) = played.stdout.cut_text("Inspect: none\n\n") else panic("the plan is shown")
   shown = replies.split_text("\n\n").filter(part => topics.any(topic => part.starts_with(topic)))
   expect shown.join("\n\n") == printed
-}
-
-test "a list is confirmed or refused, and a refusal leaves it alone" with scenarios {
-  typed = "fill 3, 1 4\nplan\nfill\nfill tops\nfill all 2\nfill 9 2 9\nfill 1 7\nfill 0\nplan\nFILL ALL\nfill none\nquit\n"
-  printed = """
-    Fill: 3, 1, 4
-
-    The plan
-      Lineup: Ada > Bo > Cleo > Dev > Effie (wages 350)
-      Fill: 3, 1, 4
-      Mix: 1 top, 1 boat, 1 horse, 1 train
-      Inspect: none
-
-    Give the orders' numbers, as in: fill 3 1 (or: fill all, fill none)
-
-    Give the orders' numbers, as in: fill 3 1 (or: fill all, fill none)
-
-    Give the orders' numbers, as in: fill 3 1 (or: fill all, fill none)
-
-    The list names order 9 twice.
-
-    The open orders are numbered 1 to 6.
-
-    The open orders are numbered 1 to 6.
-
-    The plan
-      Lineup: Ada > Bo > Cleo > Dev > Effie (wages 350)
-      Fill: 3, 1, 4
-      Mix: 1 top, 1 boat, 1 horse, 1 train
-      Inspect: none
-
-    Fill: all
-
-    Fill: none
-    """
-  topics: List<Text> = ["Fill", "Give", "The list", "The open", "The plan"]
-  scenarios.run(main, autostart: false, () => expect_game(1, typed, topics, printed))
 }
 
 test "fill all replaces scrapped toys, and then moves on to tomorrow's orders" with scenarios {
@@ -365,73 +360,6 @@ test "a limit keeps Effie to the first four steps, day after day" with scenarios
     """
   topics: List<Text> = ["Limit", "Who learned", "===", "Marta says"]
   scenarios.run(main, autostart: false, () => expect_game(1, typed, topics, printed))
-}
-
-test "limits are confirmed in alphabetical order, and replace the old ones" with scenarios {
-  typed = "limit dev saw bo sand\nplan\nLIMIT C, gl\nplan\nlimit none\nplan\n"
-  printed = """
-    Limit: Bo to sand, Dev to saw
-
-    The plan
-      Lineup: Ada > Bo > Cleo > Dev > Effie (wages 350)
-      Limit: Bo to sand, Dev to saw
-      Fill: none
-      Mix: 1 top, 1 boat, 1 horse, 1 train
-      Inspect: none
-
-    Limit: Cleo to glue
-
-    The plan
-      Lineup: Ada > Bo > Cleo > Dev > Effie (wages 350)
-      Limit: Cleo to glue
-      Fill: none
-      Mix: 1 top, 1 boat, 1 horse, 1 train
-      Inspect: none
-
-    Limit: none
-
-    The plan
-      Lineup: Ada > Bo > Cleo > Dev > Effie (wages 350)
-      Fill: none
-      Mix: 1 top, 1 boat, 1 horse, 1 train
-      Inspect: none
-    """
-  topics: List<Text> = ["Limit", "The plan"]
-  scenarios.run(main, autostart: false, () => expect_game(2, typed, topics, printed))
-}
-
-test "a mistake in a limit is explained, and leaves the old ones alone" with scenarios {
-  typed = "limit bo glue\nlimit\nlimit bo\nlimit zed sand dev\nlimit zed sand\nlimit none sand\nlimit bo lathe\nlimit bo sa\nlimit bo sand b lathe\nlimit bo lathe bo sand\nplan\n"
-  printed = """
-    Limit: Bo to glue
-
-    Give each worker and a bench, as in: limit bo sand (or: limit none)
-
-    Give each worker and a bench, as in: limit bo sand (or: limit none)
-
-    Give each worker and a bench, as in: limit bo sand (or: limit none)
-
-    There's no worker "zed". Choose from ada, bo, cleo, dev, effie.
-
-    There's no worker "none". Choose from ada, bo, cleo, dev, effie.
-
-    There's no bench "lathe". Choose from saw, carve, drill, sand, glue, paint, oil, wrap.
-
-    "sa" could be saw or sand.
-
-    Bo can't have two limits.
-
-    There's no bench "lathe". Choose from saw, carve, drill, sand, glue, paint, oil, wrap.
-
-    The plan
-      Lineup: Ada > Bo > Cleo > Dev > Effie (wages 350)
-      Limit: Bo to glue
-      Fill: none
-      Mix: 1 top, 1 boat, 1 horse, 1 train
-      Inspect: none
-    """
-  topics: List<Text> = ["Limit", "Give", "There's", "\"sa\"", "Bo can't", "The plan"]
-  scenarios.run(main, autostart: false, () => expect_game(3, typed, topics, printed))
 }
 
 test "a toy is inspected at the limit, and then scrapped or held" with scenarios {
