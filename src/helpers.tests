@@ -40,6 +40,12 @@ pub fn Player.type_plan(edit self, plan: Plan) {
   _ = @say("inspect " + if benches.is_empty() { "none" } else { benches })
 }
 
+// Returns the paragraph that begins with `heading`, or "" if there's none. If several do, it
+// returns them all, so that comparing it with one fails.
+pub fn paragraph(printed: Str, heading: Str) -> Text {
+  printed.split_text("\n\n").filter(part => part.starts_with(heading)).join("\n\n")
+}
+
 pub fn first_day(plan: Plan, seed: Int = 1) -> Day {
   var season = Season(seed)
   season.work_a_day(plan)

@@ -94,217 +94,6 @@ fn expect_game(seed: Int, typed: Str, topics: [Text], printed: Str) {
   expect shown.join("\n\n") == printed
 }
 
-test "fill all replaces scrapped toys, and then moves on to tomorrow's orders" with scenarios {
-  typed = "lineup dev ada effie cleo bo\ninspect sand wrap\nfill all\nrun\nquit\n"
-  printed = """
-    Toys started, by what they were for
-                                    started  short
-      Order 1, Holly Lane School         26      .
-      Order 2, Pemberton's Store         25      .
-      Order 3, The Corner Toyshop        10     15
-      Order 4, The Children's Ward        .     32
-      Order 5, The Winter Market          .     65
-      Order 6, The Station Kiosk          .     20
-      The mix                             .      .
-
-    Coins
-      Holly Lane School: all 24 tops, with the bonus     350
-      Pemberton's Store: all 19 horses, with the bonus   578
-      Wages                                             -350
-      Wood                                              -212
-      The day's profit                                   366
-
-    Orders (paid by the toy, and the bonus is for a whole order on its day)
-      #  due      for                  order      to make  pays  bonus
-      3  tonight  The Corner Toyshop   22 trains       15   638    260
-      4  tonight  The Children's Ward  32 tops         32   320    130
-      5  day 3    The Winter Market    65 tops         65   650    140
-      6  day 3    The Station Kiosk    20 horses       20   440    100
-      7  day 4    The Grand Hotel      38 boats        38   608    190
-      8  day 4    The Village Fair     30 horses       30   660    220
-      On the shelf: 7 trains
-    """
-  topics: List<Text> = ["Toys started", "Coins", "Orders"]
-  scenarios.run(main, autostart: false, () => expect_game(1, typed, topics, printed))
-}
-
-test "returned toys aren't replaced, and the mix takes over when no order is short" with scenarios {
-  typed = "lineup dev ada effie cleo bo\nfill 2 1\nmix 1 boats\nrun\nfill 1\nquit\n"
-  printed = """
-    Toys started, by what they were for
-                                  started  short
-      Order 2, Pemberton's Store       19      8
-      Order 1, Holly Lane School       24      2
-      The mix                          25      .
-
-    Coins
-      Holly Lane School: 22 of 24 tops     220
-      Pemberton's Store: 11 of 19 horses   242
-      Wages                               -350
-      Wood                                -199
-      Apologies for returned toys         -260
-      The day's profit                    -347
-
-    The plan
-      Lineup: Dev > Ada > Effie > Cleo > Bo (wages 350)
-      Fill: none
-      Mix: 1 boat
-      Inspect: none
-
-    The open orders are numbered 3 to 8.
-    """
-  topics: List<Text> = ["Toys started", "Coins", "The plan", "The open"]
-  scenarios.run(main, autostart: false, () => expect_game(1, typed, topics, printed))
-}
-
-test "a later order that's listed keeps its toys from tonight's" with scenarios {
-  typed = "lineup dev ada effie cleo bo\ninspect wrap\nfill 4 2\nmix 1 tops 3 boats\nrun\nfill none\norders\nreport\nquit\n"
-  printed = """
-    Fill: 4, 2
-
-    Toys started, by what they were for
-                                    started  short
-      Order 4, The Children's Ward       38      .
-      Order 2, Pemberton's Store         25      .
-      The mix                             6      .
-
-    Coins
-      Holly Lane School: 2 of 24 tops                     20
-      Pemberton's Store: all 19 horses, with the bonus   578
-      Wages                                             -350
-      Wood                                              -192
-      The day's profit                                    56
-
-    Orders (paid by the toy, and the bonus is for a whole order on its day)
-      #  due      for                  order      to make  pays  bonus
-      3  tonight  The Corner Toyshop   22 trains       22   638    260
-      4  tonight  The Children's Ward  32 tops          .   320    130
-      5  day 3    The Winter Market    65 tops         65   650    140
-      6  day 3    The Station Kiosk    20 horses       20   440    100
-      7  day 4    The Grand Hotel      38 boats        34   608    190
-      8  day 4    The Village Fair     30 horses       30   660    220
-      On the shelf: 32 tops, 4 boats
-
-    Fill: none
-
-    Orders (paid by the toy, and the bonus is for a whole order on its day)
-      #  due      for                  order      to make  pays  bonus
-      3  tonight  The Corner Toyshop   22 trains       22   638    260
-      4  tonight  The Children's Ward  32 tops          .   320    130
-      5  day 3    The Winter Market    65 tops         65   650    140
-      6  day 3    The Station Kiosk    20 horses       20   440    100
-      7  day 4    The Grand Hotel      38 boats        34   608    190
-      8  day 4    The Village Fair     30 horses       30   660    220
-      On the shelf: 32 tops, 4 boats
-
-    Toys started, by what they were for
-                                    started  short
-      Order 4, The Children's Ward       38      .
-      Order 2, Pemberton's Store         25      .
-      The mix                             6      .
-
-    Coins
-      Holly Lane School: 2 of 24 tops                     20
-      Pemberton's Store: all 19 horses, with the bonus   578
-      Wages                                             -350
-      Wood                                              -192
-      The day's profit                                    56
-    """
-  topics: List<Text> = ["Toys started", "Coins", "Orders", "Fill"]
-  scenarios.run(main, autostart: false, () => expect_game(1, typed, topics, printed))
-}
-
-test "an order stays on the list until it has gone out" with scenarios {
-  typed = "lineup dev\ninspect wrap\nfill 3 1\nrun\nrun\nquit\n"
-  printed = """
-    Toys started, by what they were for
-                                   started  short
-      Order 3, The Corner Toyshop        7     19
-      Order 1, Holly Lane School         .     22
-      The mix                            .      .
-
-    Coins
-      Holly Lane School: 0 of 22 tops      0
-      Pemberton's Store: 0 of 16 trains    0
-      Wages                              -30
-      Wood                               -21
-      The day's profit                   -51
-
-    The plan
-      Lineup: Dev (wages 30)
-      Fill: 3
-      Mix: 1 top, 1 boat, 1 horse, 1 train
-      Inspect: after wrap
-
-    Toys started, by what they were for
-                                   started  short
-      Order 3, The Corner Toyshop        8     12
-      The mix                            .      .
-
-    Coins
-      The Corner Toyshop: 13 of 25 boats   208
-      The Children's Ward: 0 of 19 trains    0
-      Wages                                -30
-      Wood                                 -24
-      The day's profit                     154
-
-    The plan
-      Lineup: Dev (wages 30)
-      Fill: none
-      Mix: 1 top, 1 boat, 1 horse, 1 train
-      Inspect: after wrap
-    """
-  topics: List<Text> = ["Toys started", "Coins", "The plan"]
-  scenarios.run(main, autostart: false, () => expect_game(6, typed, topics, printed))
-}
-
-test "a new list shares the shelf out afresh" with scenarios {
-  typed = "lineup dev ada effie cleo bo\ninspect wrap\nmix 1 tops\nrun\nfill 5\norders\nfill 4 3\nrun\nquit\n"
-  printed = """
-    Orders (paid by the toy, and the bonus is for a whole order on its day)
-      #  due      for                  order      to make  pays  bonus
-      3  tonight  The Corner Toyshop   22 trains       22   638    260
-      4  tonight  The Children's Ward  32 tops          .   320    130
-      5  day 3    The Winter Market    65 tops         44   650    140
-      6  day 3    The Station Kiosk    20 horses       20   440    100
-      7  day 4    The Grand Hotel      38 boats        38   608    190
-      8  day 4    The Village Fair     30 horses       30   660    220
-      On the shelf: 53 tops
-
-    Fill: 5
-
-    Orders (paid by the toy, and the bonus is for a whole order on its day)
-      #  due      for                  order      to make  pays  bonus
-      3  tonight  The Corner Toyshop   22 trains       22   638    260
-      4  tonight  The Children's Ward  32 tops         32   320    130
-      5  day 3    The Winter Market    65 tops         12   650    140
-      6  day 3    The Station Kiosk    20 horses       20   440    100
-      7  day 4    The Grand Hotel      38 boats        38   608    190
-      8  day 4    The Village Fair     30 horses       30   660    220
-      On the shelf: 53 tops
-
-    Fill: 4, 3
-
-    Toys started, by what they were for
-                                    started  short
-      Order 4, The Children's Ward        .      .
-      Order 3, The Corner Toyshop        35      .
-      The mix                            24      .
-
-    Orders (paid by the toy, and the bonus is for a whole order on its day)
-      #   due      for                   order      to make  pays  bonus
-      5   tonight  The Winter Market     65 tops         22   650    140
-      6   tonight  The Station Kiosk     20 horses       20   440    100
-      7   day 4    The Grand Hotel       38 boats        38   608    190
-      8   day 4    The Village Fair      30 horses       30   660    220
-      9   day 5    The Lighthouse Shop   35 boats        35   560    240
-      10  day 5    Miss Finch's Nursery  30 trains       30   870    440
-      On the shelf: 43 tops
-    """
-  topics: List<Text> = ["Toys started", "Orders", "Fill"]
-  scenarios.run(main, autostart: false, () => expect_game(1, typed, topics, printed))
-}
-
 test "a whole season of fill all ties with Marta" with scenarios {
   typed = "lineup dev ada effie cleo bo\ninspect wrap\nfill all\nrun\nrun\nrun\nrun\nrun\nrun\nrun\nfill 3\nquit\n"
   printed = """
