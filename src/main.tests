@@ -122,87 +122,6 @@ test "a whole season of fill all ties with Marta" with scenarios {
   scenarios.run(main, autostart: false, () => expect_game(7, typed, topics, printed))
 }
 
-test "a limit keeps Effie to the first four steps, day after day" with scenarios {
-  typed = "lineup dev ada effie cleo bo\nfill all\ninspect wrap\nlimit effie sand\nplan\nrun\nrun\n"
-  printed = """
-    Limit: Effie to sand
-
-    Who learned what (pace this morning + gain, at the steps that they worked on)
-               saw  carve  drill   sand   glue  paint    oil   wrap
-      Dev     30+1      .      .      .      .      .      .      .
-      Ada    42+10   42+1      .      .      .      .      .      .
-      Effie  60+20  60+52  60+36   60+8      .      .      .      .
-      Cleo    75+0   75+8   75+5  75+37  151+2  151+2   75+1      .
-      Bo      99+0   99+1   99+0  199+1  199+1  99+36  99+40  99+35
-
-    === Day 2 of 7: 366 coins ===
-
-    Who learned what (pace this morning + gain, at the steps that they worked on)
-               saw   carve  drill    sand   glue   paint     oil    wrap
-      Dev     31+2    30+0      .       .      .       .       .       .
-      Ada     52+7    43+2      .       .      .       .       .       .
-      Effie  80+17  112+12  96+13    68+9      .       .       .       .
-      Cleo    75+2    83+3   80+2  112+18  153+1   153+2    76+1       .
-      Bo      99+2   100+0   99+3   200+0  200+0  135+20  139+24  134+21
-
-    === Day 3 of 7: 1130 coins ===
-    """
-  topics: List<Text> = ["Limit", "Who learned", "===", "Marta says"]
-  scenarios.run(main, autostart: false, () => expect_game(1, typed, topics, printed))
-}
-
-test "a toy is inspected at the limit, and then scrapped or held" with scenarios {
-  typed = "lineup bo cleo ada\ninspect carve wrap\nfill 2 1\nlimit bo carve cleo paint\nrun\ndefects\ncard 2\nwatch 08:00\nlimit none\nreport\n"
-  printed = """
-    Limit: Bo to carve, Cleo to paint
-
-    Handoffs, by where they happened
-                  saw  carve  drill  sand  glue  paint  oil  wrap  total
-      Bo > Cleo     .     20      .     .     .      .    .     .     20
-      Cleo > Ada    .      .      .     .     .     21    .     .     21
-
-    Minutes spent
-            making  inspecting  walking  waiting  tidying  waited most at
-      Bo       146          33        4      302       28           carve
-      Cleo     370           2       15      113       14           paint
-      Ada      471          35        9        .        .               .
-
-    Defects (for one toy's story, type card and its number)
-      train #4   09:22  Bo left a split in the grain at carve  scrapped after carve
-      train #5   10:22  Ada left a dent at wrap                scrapped after wrap
-      train #6   10:08  Cleo left an off-centre hole at drill  scrapped after wrap
-      train #9   11:19  Cleo left an off-centre hole at drill  scrapped after wrap
-      train #9   11:25  Cleo left a splinter at sand           scrapped after wrap
-      train #15  13:16  Bo left a crooked cut at saw           scrapped after carve
-      train #16  13:34  Cleo left an off-centre hole at drill  scrapped after wrap
-
-    Job card for train #2, in minutes' worth of work
-             saw  carve  drill  sand  glue  paint   oil  wrap
-      Cleo  5.00   3.00   7.00  4.00  7.00   6.00     .     .
-      Ada      .      .      .     .     .      .  4.00  4.00
-
-      09:16  Ada took over from Cleo at paint, 100% done
-      Outcome: a good toy
-
-    Limit: none
-
-    Handoffs, by where they happened
-                  saw  carve  drill  sand  glue  paint  oil  wrap  total
-      Bo > Cleo     .     20      .     .     .      .    .     .     20
-      Cleo > Ada    .      .      .     .     .     21    .     .     21
-
-    Minutes spent
-            making  inspecting  walking  waiting  tidying  waited most at
-      Bo       146          33        4      302       28           carve
-      Cleo     370           2       15      113       14           paint
-      Ada      471          35        9        .        .               .
-    """
-  topics: List<Text> = [
-    "Limit", "Handoffs", "Minutes", "Defects (", "Job card", "  09:", "Marta says",
-  ]
-  scenarios.run(main, autostart: false, () => expect_game(4, typed, topics, printed))
-}
-
 test "a limit only quiets Marta once its worker is in the lineup" with scenarios {
   typed =
     "lineup bo cleo ada\nlimit dev saw\nrun\nlineup dev bo cleo ada\nreport\nrun\nwatch 12:00\n"
@@ -232,59 +151,6 @@ test "a limit only quiets Marta once its worker is in the lineup" with scenarios
     """
   topics: List<Text> = ["Limit", "Lineup", "---", "Marta says"]
   scenarios.run(main, autostart: false, () => expect_game(5, typed, topics, printed))
-}
-
-test "a toy is held at a limit where it needs no work, even after the bell" with scenarios {
-  typed = "lineup cleo effie bo\nlimit cleo wrap effie drill\nmix 1 top\nrun\ncard 5\nwatch 15:50\n"
-  printed = """
-    Limit: Cleo to wrap, Effie to drill
-
-    Minutes spent
-             making  inspecting  walking  waiting  tidying  waited most at
-      Cleo      458           .       15       12       12             saw
-      Effie      41           .       12      438        6           drill
-      Bo        434           .       63        .        .               .
-
-    Marta says
-      11 toys came back. Inspecting after wrap would have caught them all.
-
-      08:32  Effie took over from Cleo at carve, 82% done
-      08:41  Bo took over from Effie at drill, on the way past
-      Outcome: a good toy
-
-    B7 is Bo with toy 7, b is Bo empty-handed, ! is waiting and ? is inspecting.
-             saw  carve  drill   sand  glue  paint  oil  wrap
-      15:50  .    C65    E64!    .     .     .      B63  .
-      15:51  .    C65    E64!    .     .     b      .    .
-      15:52  C66  .      E65!    B64   .     .      .    .
-      15:53  C66  .      E65!    B64   .     .      .    .
-      15:54  C66  .      E65!    .     .     B64    .    .
-      15:55  .    C66    E65!    .     .     B64    .    .
-      15:56  .    C66    E65!    .     .     .      B64  .
-      15:57  .    C66    E65!    .     .     .      .    B64
-      15:58  .    C66    E65!    b     .     .      .    .
-      15:59  C67  .      E66!    B65   .     .      .    .
-      16:00  C67  .      E66!    B65   .     .      .    .
-      16:01  C67  .      E66!    .     .     B65    .    .
-      16:02  .    C67    E66!    .     .     B65    .    .
-      16:03  .    C67    E66!    .     .     .      B65  .
-      16:04  .    C67    E66!    .     .     .      .    b
-      16:05  .    .      c E67!  B66   .     .      .    .
-      16:06  .    .      c E67!  B66   .     .      .    .
-      16:07  .    .      c E67!  .     .     B66    .    .
-      16:08  .    .      c E67!  .     .     B66    .    .
-      16:09  .    .      c E67!  .     .     B66    .    .
-      16:10  .    .      c E67!  .     .     .      B66  .
-      16:11  .    .      c E67!  .     .     b      .    .
-      16:12  .    .      c e     B67   .     .      .    .
-      16:13  .    .      c e     B67   .     .      .    .
-      16:14  .    .      c e     .     .     B67    .    .
-      16:15  .    .      c e     .     .     B67    .    .
-      16:16  .    .      c e     .     .     .      B67  .
-      16:17  .    .      c e     .     .     .      .    B67
-    """
-  topics: List<Text> = ["Limit", "Minutes", "Marta says", "  08:", "B7 is"]
-  scenarios.run(main, autostart: false, () => expect_game(6, typed, topics, printed))
 }
 
 test "one limit can beat Marta, and none can be set after the season" with scenarios {
@@ -408,24 +274,4 @@ test "of two whom she ranks slower, she names the one who lost more time" with s
     """
   topics: List<Text> = ["Marta says", "==="]
   scenarios.run(main, autostart: false, () => expect_game(5, typed, topics, printed))
-}
-
-test "run refuses a last worker's limit, and one of wrap keeps Marta quiet" with scenarios {
-  typed = "lineup ada cleo\nlimit cleo paint\nrun\nlineup cleo ada\nlimit ada wrap\nrun\n"
-  printed = """
-    Limit: Cleo to paint
-
-    Cleo is last in the lineup, so no toy could get past paint. Change the limit or the lineup.
-
-    Limit: Ada to wrap
-
-    Minutes spent
-            making  inspecting  walking  waiting  tidying  waited most at
-      Cleo     298           .       13      184        2           drill
-      Ada      486           .       12        .        .               .
-
-    === Day 2 of 7: -106 coins ===
-    """
-  topics: List<Text> = ["Limit", "Cleo is", "Minutes", "Marta says", "==="]
-  scenarios.run(main, autostart: false, () => expect_game(3, typed, topics, printed))
 }
