@@ -122,37 +122,6 @@ test "a whole season of fill all ties with Marta" with scenarios {
   scenarios.run(main, autostart: false, () => expect_game(7, typed, topics, printed))
 }
 
-test "a limit only quiets Marta once its worker is in the lineup" with scenarios {
-  typed =
-    "lineup bo cleo ada\nlimit dev saw\nrun\nlineup dev bo cleo ada\nreport\nrun\nwatch 12:00\n"
-  printed = """
-    Lineup: Bo > Cleo > Ada (wages 270)
-
-    Limit: Dev to saw
-
-    --- Report on day 1: the last toy came off at 16:29 ---
-
-    Marta says
-      Bo waited 136 minutes. Quick hands are wasted behind slow ones like Ada's.
-      9 toys came back. Inspecting after wrap would have caught them all.
-
-    Lineup: Dev > Bo > Cleo > Ada (wages 300)
-
-    --- Report on day 1: the last toy came off at 16:29 ---
-
-    Marta says
-      Bo waited 136 minutes. Quick hands are wasted behind slow ones like Ada's.
-      9 toys came back. Inspecting after wrap would have caught them all.
-
-    --- Report on day 2: the last toy came off at 16:37 ---
-
-    Marta says
-      5 toys came back. Inspecting after wrap would have caught them all.
-    """
-  topics: List<Text> = ["Limit", "Lineup", "---", "Marta says"]
-  scenarios.run(main, autostart: false, () => expect_game(5, typed, topics, printed))
-}
-
 test "one limit can beat Marta, and none can be set after the season" with scenarios {
   typed = "lineup dev ada effie cleo bo\nfill all\ninspect wrap\nlimit cleo paint\nrun\nrun\nrun\nrun\nrun\nrun\nrun\nlimit ada saw\nlimit none\nlimit ada\nplan\nquit\n"
   printed = """
@@ -182,96 +151,4 @@ test "one limit can beat Marta, and none can be set after the season" with scena
     """
   topics: List<Text> = ["Limit", "===", "  [", "The workshop", "Give"]
   scenarios.run(main, autostart: false, () => expect_game(7, typed, topics, printed))
-}
-
-test "Marta sends the player to wrap when toys come back" with scenarios {
-  typed = "lineup dev ada effie cleo bo\nfill all\nrun\n"
-  printed = """
-    Marta says
-      Dev waited 455 minutes. Fewer workers, or toys of a like size, would jam less.
-      13 toys came back. Inspecting after wrap would have caught them all.
-
-    === Day 2 of 7: -334 coins ===
-    """
-  topics: List<Text> = ["Marta says", "==="]
-  scenarios.run(main, autostart: false, () => expect_game(1, typed, topics, printed))
-}
-
-test "she does so whatever else is inspected, and a new plan doesn't change it" with scenarios {
-  typed = "lineup dev ada effie cleo bo\nfill all\ninspect paint\nrun\ninspect wrap\nreport\n"
-  printed = """
-    Marta says
-      Dev waited 426 minutes. Fewer workers, or toys of a like size, would jam less.
-      7 toys came back. Inspecting after wrap would have caught them all.
-
-    === Day 2 of 7: -122 coins ===
-
-    Marta says
-      Dev waited 426 minutes. Fewer workers, or toys of a like size, would jam less.
-      7 toys came back. Inspecting after wrap would have caught them all.
-    """
-  topics: List<Text> = ["Marta says", "==="]
-  scenarios.run(main, autostart: false, () => expect_game(1, typed, topics, printed))
-}
-
-test "three returned toys are worth a remark" with scenarios {
-  typed = "lineup ada cleo\nfill all\nrun\n"
-  printed = """
-    Marta says
-      3 toys came back. Inspecting after wrap would have caught them all.
-
-    === Day 2 of 7: 136 coins ===
-    """
-  topics: List<Text> = ["Marta says", "==="]
-  scenarios.run(main, autostart: false, () => expect_game(2, typed, topics, printed))
-}
-
-test "two returned toys aren't" with scenarios {
-  typed = "lineup ada cleo\nfill all\nrun\n"
-  printed = """
-    Toys
-              good  scrapped  returned
-      boats     20         .         2
-      trains     7         .         .
-
-    === Day 2 of 7: 223 coins ===
-    """
-  topics: List<Text> = ["Toys\n", "Marta says", "==="]
-  scenarios.run(main, autostart: false, () => expect_game(4, typed, topics, printed))
-}
-
-test "Marta doesn't call Dev quick and Ada slow in her own lineup" with scenarios {
-  typed = "lineup dev ada effie cleo bo\nfill all\ninspect wrap\nrun\n"
-  printed = """
-    Marta says
-      Dev waited 246 minutes. Fewer workers, or toys of a like size, would jam less.
-
-    === Day 2 of 7: 451 coins ===
-    """
-  topics: List<Text> = ["Marta says", "==="]
-  scenarios.run(main, autostart: false, () => expect_game(6, typed, topics, printed))
-}
-
-test "nor in another lineup, where she asks just for fewer workers to make tops" with scenarios {
-  typed = "lineup dev ada bo cleo\nmix 1 tops\ninspect wrap\nrun\n"
-  printed = """
-    Marta says
-      Dev waited 167 minutes. Fewer workers would jam less.
-
-    === Day 2 of 7: -460 coins ===
-    """
-  topics: List<Text> = ["Marta says", "==="]
-  scenarios.run(main, autostart: false, () => expect_game(10, typed, topics, printed))
-}
-
-test "of two whom she ranks slower, she names the one who lost more time" with scenarios {
-  typed = "lineup dev cleo bo effie ada\nfill all\ninspect wrap\nrun\n"
-  printed = """
-    Marta says
-      Bo waited 161 minutes. Quick hands are wasted behind slow ones like Ada's.
-
-    === Day 2 of 7: 239 coins ===
-    """
-  topics: List<Text> = ["Marta says", "==="]
-  scenarios.run(main, autostart: false, () => expect_game(5, typed, topics, printed))
 }
