@@ -1,4 +1,4 @@
-// These tests run the real main on a simulated machine.
+// These tests run the real main on a simulated machine. The recorded games are in games/.
 import server/scenarios { CommandResult, run_command }
 
 // Returns what the game prints after its opening.
@@ -83,72 +83,4 @@ test "a seed repeats a game, and has to be a number" with scenarios {
     refused = run_command("--seed holly", input: "run\n")
     expect refused.exit_code == 2 and refused.stdout == "" and refused.stderr.contains("integer")
   })
-}
-
-// Compares the paragraphs after the opening that begin with one of `topics`.
-fn expect_game(seed: Int, typed: Str, topics: [Text], printed: Str) {
-  played = run_command("--seed {seed}", input: typed)
-  expect played.exit_code == 0 and played.stderr == ""
-  (_, some(replies)) = played.stdout.cut_text("Inspect: none\n\n") else panic("the plan is shown")
-  shown = replies.split_text("\n\n").filter(part => topics.any(topic => part.starts_with(topic)))
-  expect shown.join("\n\n") == printed
-}
-
-test "a whole season of fill all ties with Marta" with scenarios {
-  typed = "lineup dev ada effie cleo bo\ninspect wrap\nfill all\nrun\nrun\nrun\nrun\nrun\nrun\nrun\nfill 3\nquit\n"
-  printed = """
-    === Day 2 of 7: 277 coins ===
-
-    === Day 3 of 7: 1044 coins ===
-
-    === Day 4 of 7: 1844 coins ===
-
-    === Day 5 of 7: 3006 coins ===
-
-    === Day 6 of 7: 3774 coins ===
-
-    === Day 7 of 7: 4585 coins ===
-
-    === The season is over: 5609 coins, against Marta's 5609 ===
-
-      You filled 11 of 14 orders, and 430 good toys went out.
-      Left on the shelf: nothing
-
-      [** ] Marta counts the cash box twice, and looks a little worried.
-
-    The workshop has closed for the holiday. Look around, or quit.
-    """
-  topics: List<Text> = ["===", "  You filled", "  [", "The workshop"]
-  scenarios.run(main, autostart: false, () => expect_game(7, typed, topics, printed))
-}
-
-test "one limit can beat Marta, and none can be set after the season" with scenarios {
-  typed = "lineup dev ada effie cleo bo\nfill all\ninspect wrap\nlimit cleo paint\nrun\nrun\nrun\nrun\nrun\nrun\nrun\nlimit ada saw\nlimit none\nlimit ada\nplan\nquit\n"
-  printed = """
-    Limit: Cleo to paint
-
-    === Day 2 of 7: 277 coins ===
-
-    === Day 3 of 7: 1038 coins ===
-
-    === Day 4 of 7: 1838 coins ===
-
-    === Day 5 of 7: 3000 coins ===
-
-    === Day 6 of 7: 3792 coins ===
-
-    === Day 7 of 7: 4748 coins ===
-
-    === The season is over: 5801 coins, against Marta's 5609 ===
-
-      [***] Marta hangs up her apron. The workshop is yours.
-
-    The workshop has closed for the holiday. Look around, or quit.
-
-    The workshop has closed for the holiday. Look around, or quit.
-
-    Give each worker and a bench, as in: limit bo sand (or: limit none)
-    """
-  topics: List<Text> = ["Limit", "===", "  [", "The workshop", "Give"]
-  scenarios.run(main, autostart: false, () => expect_game(7, typed, topics, printed))
 }
