@@ -1,7 +1,9 @@
 import ./crew { hire }
+import ./helpers { first_day }
 import ./model
 import ./orders { draw_orders }
-import ./plan { Mix }
+import ./plan { no_limits }
+import ./season { Season }
 
 expect clock(0) == "08:00" and clock(3959) == "09:05" and clock(seconds_until_bell) == "16:00"
 
@@ -28,18 +30,21 @@ test "the lineup decides who learns what" {
 
 test "any plan's shift ends, with every toy and every second accounted for" (
   seed: u32,
-  first: Person,
-  others: List<Person>,
-  mix: Mix,
-  inspections: List<Bench>,
+  choices: model.Choices,
 ) {
-  var luck = random.new(seed), lineup: List<Person> = [first]
-  for person in others { lineup.push_unique(person) }
-  staff = hire(edit luck)
-  shift = run(Plan { lineup, mix, inspections }, staff, [], Shelf(), edit luck)
+  set_time_limit(120s)
+
+  // Few of the plans that are drawn have no limits, so each is also tried with no limits or list.
+  plan = each(choices.plan(), Plan { ..choices.plan(), limits: no_limits, fill: :only([]) })
+  lineup = plan.lineup
+  staff = Season(seed).crew
+  shift = first_day(plan, seed).shift
   toys = shift.line.finished.map(done => done.toy)
 
-  expect seconds_until_bell <= shift.seconds < seconds_until_bell + 4 * 3600
+  // Limits can leave most of the work to one slow worker. Even so, the shift has to end before
+  // midnight, since `watch` takes no later time.
+  max_overtime_hours = if plan.limits == no_limits { 4 } else { 8 }
+  expect seconds_until_bell <= shift.seconds < seconds_until_bell + max_overtime_hours * 3600
   expect toys.size > 0
     and toys.map(toy => toy.number).sorted() == List.filled_by(toys.size, n => n + 1)
   for place, person in lineup {
@@ -101,7 +106,7 @@ test "any shift goes just as it does in a plain model" (
   expect_model_agrees(seed, choices.plan(), shelved)
 }
 
-test "so does a full line, in order of speed or against it, with no inspections or all of them" {
+test "a full line goes as in the model, either way round, with no inspections or all of them" {
   rising: List<Person> = [:dev, :ada, :effie, :cleo, :bo]
   lineup = each(rising, rising.reversed())
   inspections = if each(false, true) { Bench.all.list() } else { [] }
