@@ -1,7 +1,7 @@
 // Reads a line that the player typed.
 import printf
 import ./crew { Person }
-import ./plan { Fill, Limits, Lineup, Mix, Share, max_share, no_limits }
+import ./plan { Fill, Limits, Lineup, Mix, Weight, max_weight, no_limits }
 import ./shift { opening_hour }
 import ./workshop { Bench, Kind, kind_count }
 
@@ -110,14 +110,14 @@ fn parse_fill(words: [Str]) -> Fill {
   :only(numbers)
 }
 
-// Each toy may have a number before it, and has a share of 1 if it doesn't.
+// Each toy may have a number before it, and has a weight of 1 if it doesn't.
 fn parse_mix(words: [Str]) -> Mix {
   usage = Refusal { message: "Put a number before each toy to make, as in: mix 3 tops 1 train" }
-  var shares: [Share; kind_count] = [0; kind_count], named = List<Kind>(), number: Share? = none
+  var weights: [Weight; kind_count] = [0; kind_count], named = List<Kind>(), number: Weight? = none
   for word in words {
     if word.bytes.any(byte => byte.is_digit()) {
       if number is not none { fail usage }
-      number = parse_share(word)
+      number = parse_weight(word)
       continue
     }
 
@@ -127,16 +127,16 @@ fn parse_mix(words: [Str]) -> Mix {
     }
 
     named.push(kind)
-    shares[Int(kind)] = number.take() else 1
+    weights[Int(kind)] = number.take() else 1
   }
 
   if number is not none { fail usage }
-  Mix.of(shares) else fail usage
+  Mix.of(weights) else fail usage
 }
 
-fn parse_share(word: Str) -> Share {
-  if word.to_int() is some(number) and Share.of(number) is some(share) { return share }
-  fail Refusal { message: "{quoted(word)} isn't a whole number from 0 to {max_share}." }
+fn parse_weight(word: Str) -> Weight {
+  if word.to_int() is some(number) and Weight.of(number) is some(weight) { return weight }
+  fail Refusal { message: "{quoted(word)} isn't a whole number from 0 to {max_weight}." }
 }
 
 // Returns the benches in the line's order.

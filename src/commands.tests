@@ -80,7 +80,7 @@ test "a time is on the 24-hour clock" {
   expect refusal("watch {time}") == "Give a time of day, as in: watch 14:30"
 }
 
-test "a share is checked as it's read" {
+test "a weight is checked as it's read" {
   number = each("1000", "-1", "1.5", "99999999999999999999")
   expect refusal("mix {number} tops") == "\"{number}\" isn't a whole number from 0 to 999."
 }

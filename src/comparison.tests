@@ -5,7 +5,7 @@ import ./expected { Books, squeezed }
 import ./helpers { Player }
 import ./model { Choices, Diary }
 import ./orders { draw_orders }
-import ./plan { Fill, Limits, Lineup, Plan, Share, no_limits }
+import ./plan { Fill, Limits, Lineup, Plan, Weight, no_limits }
 import ./workshop { Bench, kind_count }
 
 // Runs each plan for a day, in both the game and the model.
@@ -126,7 +126,7 @@ test "any day with no limits, when Marta may speak of waiting, is printed as in 
 }
 
 test "a full line in order of speed that makes one kind of toy is printed as in the model" {
-  var mix: [Share; kind_count] = [0; kind_count]
+  var mix: [Weight; kind_count] = [0; kind_count]
   mix[each(0..kind_count)] = 1
   plan = Plan { lineup: [:dev, :ada, :effie, :cleo, :bo], mix, inspections: [] }
   expect_game_matches_model(each(1, 6, 10), [plan])

@@ -13,12 +13,12 @@ pub type Limits = [Bench?; person_count]
 
 pub const no_limits: Limits = [none; person_count]
 
-pub const max_share = 999
+pub const max_weight = 999
 
-pub type Share = Int where 0 <= it <= max_share
+pub type Weight = Int where 0 <= it <= max_weight
 
-// Each kind's share of the toys that are started, in the order of `Kind.all`.
-pub type Mix = [Share; kind_count] where it.any(share => share > 0)
+// A weight for each kind, in the order of `Kind.all`. Toys are started in proportion to them.
+pub type Mix = [Weight; kind_count] where it.any(weight => weight > 0)
 
 pub const opening_mix: Mix = [1, 1, 1, 1]
 
@@ -47,8 +47,8 @@ pub fn Plan.last_worker(self) -> Person { @lineup[@lineup.size - 1] }
 pub fn Plan.sequence(self) -> List<Kind> {
   var slots = List<(F64, Kind)>()
   for kind in Kind.all {
-    share = @mix[Int(kind)]
-    for nth in 0..share { slots.push(((F64(nth) + 0.5) / F64(share), kind)) }
+    weight = @mix[Int(kind)]
+    for nth in 0..weight { slots.push(((F64(nth) + 0.5) / F64(weight), kind)) }
   }
 
   slots.sorted_by(((position, _)) => position).map(((_, kind)) => kind)
