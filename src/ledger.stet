@@ -6,11 +6,20 @@ spec fn sound_toys(shift: Shift, kind: Kind) -> Int {
   shift.line.finished.count(done => done.toy.kind == kind and done.toy.defects.is_empty())
 }
 
+spec fn sent_of(deliveries: [Delivery], kind: Kind) -> Int {
+  deliveries.sum(delivery => if delivery.order.kind == kind { delivery.sent } else { 0 })
+}
+
 // Whether there's one delivery for each order, of no more than it asked for.
 spec fn are_for(deliveries: [Delivery], orders: [Order]) -> Bool {
   deliveries.size == orders.size and every nth, delivery in deliveries {
     delivery.order == orders[nth] and delivery.sent <= delivery.order.count
   }
+}
+
+// Whether the order was sent just what `shares` gives it.
+spec fn is_its_share(delivery: Delivery, shares: [Share]) -> Bool {
+  shares.has(Share { order: delivery.order, count: delivery.sent })
 }
 
 spec fn at_list_price(count: fn(Kind) -> Int) -> Int {

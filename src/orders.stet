@@ -28,11 +28,10 @@ const customers: List<Text> = [
 // `number` and the day `due` count from 1. `bonus` is paid only if the whole order is delivered.
 pub data Order { number: Int, customer: Text, kind: Kind, count: Size, due: Int, bonus: Size }
 
+// An order that has gone out, and how many toys were sent.
 pub data Delivery { order: Order, sent: Size }
 
 pub fn Delivery.is_complete(self) -> Bool { @sent == @order.count }
-
-pub fn Delivery.shortfall(self) -> Int { @order.count - @sent }
 
 pub fn Delivery.payment(self) -> Int {
   @sent * @order.kind.price + if @is_complete() { @order.bonus } else { 0 }
@@ -72,15 +71,3 @@ pub fn Shelf.count(self, kind: Kind) -> Size { @counts[Int(kind)] }
 pub fn Shelf.add(edit self, kind: Kind, count: Size) { @counts[Int(kind)] += count }
 
 pub fn Shelf.remove(edit self, kind: Kind, count: Size) { @counts[Int(kind)] -= count }
-
-// Sends as much of the order as the shelf has.
-pub fn Shelf.deliver(edit self, order: Order) -> Delivery {
-  claim result.order == order and result.sent == min(order.count, (old self).count(order.kind))
-  claim every kind: Kind {
-    @count(kind) == (old self).count(kind) - if kind == order.kind { result.sent } else { 0 }
-  }
-
-  sent = min(order.count, @count(order.kind))
-  @remove(order.kind, sent)
-  Delivery { order, sent }
-}

@@ -1,12 +1,8 @@
 test "a short delivery is paid by the toy, and a whole one earns the bonus too" {
   order = Order { number: 1, customer: "The Mayor", kind: :boat, count: 10, due: 1, bonus: 50 }
-  var shelf = Shelf()
-  shelf.add(:boat, 19)
-  shelf.add(:top, 5)
-  expect shelf.deliver(order).payment() == 210
-  expect shelf.deliver(order).payment() == 144
-  expect shelf.deliver(order).payment() == 0
-  expect shelf.count(:boat) == 0 and shelf.count(:top) == 5
+  expect Delivery { order, sent: 10 }.payment() == 210
+  expect Delivery { order, sent: 9 }.payment() == 144
+  expect Delivery { order, sent: 0 }.payment() == 0
 }
 
 test "each day has two orders of different kinds, which add up to about its demand" (seed: u32) {

@@ -1,5 +1,5 @@
 // The order in which the open orders get toys, and how toys are shared out among them.
-import ./orders { Delivery, Order, Shelf }
+import ./orders { Order, Shelf }
 import ./plan { Fill }
 import ./workshop { Kind }
 
@@ -41,8 +41,14 @@ pub fn Queue.orders(self) -> List<Order> {
   @listed + @others
 }
 
-pub spec fn sent_of(deliveries: [Delivery], kind: Kind) -> Int {
-  deliveries.sum(delivery => if delivery.order.kind == kind { delivery.sent } else { 0 })
+// How many toys an order would get if the toys were shared out now. Nothing has been sent, and a
+// new list may share them out differently.
+pub data Share { order: Order, count: Size }
+
+pub fn Share.shortfall(self) -> Int { @order.count - @count }
+
+spec fn shared_of(shares: [Share], kind: Kind) -> Int {
+  shares.sum(share => if share.order.kind == kind { share.count } else { 0 })
 }
 
 spec fn wanted_by(orders: [Order], kind: Kind) -> Int {
@@ -57,9 +63,9 @@ spec fn share_at(place: Int, orders: [Order], toys: fn(Kind) -> Int) -> Int {
   min(order.count, max(toys(order.kind) - wanted_by(orders[..place], order.kind), 0))
 }
 
-pub spec fn is_shared_out(shares: [Delivery], orders: [Order], toys: fn(Kind) -> Int) -> Bool {
+pub spec fn is_shared_out(shares: [Share], orders: [Order], toys: fn(Kind) -> Int) -> Bool {
   shares.size == orders.size and every place, share in shares {
-    share.order == orders[place] and share.sent == share_at(place, orders, toys)
+    share.order == orders[place] and share.count == share_at(place, orders, toys)
   }
 }
 
@@ -71,41 +77,53 @@ pub spec fn is_first_short(short: Size?, orders: [Order], toys: fn(Kind) -> Int)
 }
 
 // Whether no order has a toy that one ahead of it still needs.
-pub spec fn nobody_jumps_the_queue(shares: [Delivery]) -> Bool {
+pub spec fn nobody_jumps_the_queue(shares: [Share]) -> Bool {
   every ahead in 0..shares.size, behind in ahead + 1..shares.size {
-    if shares[ahead].order.kind == shares[behind].order.kind and shares[behind].sent > 0 {
-      shares[ahead].sent == shares[ahead].order.count
+    if shares[ahead].order.kind == shares[behind].order.kind and shares[behind].count > 0 {
+      shares[ahead].count == shares[ahead].order.count
     }
   }
 }
 
-// Returns what each order would be sent, if each in turn took what it needs from the toys left.
-pub fn share_out(toys: Shelf, orders: [Order]) -> List<Delivery> {
+// Returns the share that each order gets, when each in turn takes what it needs from the toys left.
+pub fn share_out(toys: Shelf, orders: [Order]) -> List<Share> {
   claim is_shared_out(result, orders, kind => toys.count(kind))
   claim nobody_jumps_the_queue(result)
 
   // No toy counts toward two orders, and none is held back from an order that's short.
-  claim every kind: Kind { sent_of(result, kind) <= toys.count(kind) }
+  claim every kind: Kind { shared_of(result, kind) <= toys.count(kind) }
   claim every share in result {
-    share.sent == share.order.count
-      or sent_of(result, share.order.kind) == toys.count(share.order.kind)
+    share.count == share.order.count
+      or shared_of(result, share.order.kind) == toys.count(share.order.kind)
   }
 
-  var left = copy toys, shares = List<Delivery>()
+  var left = copy toys, shares = List<Share>()
   for place, order in orders {
     invariant every kind: Kind {
       left.count(kind) == max(toys.count(kind) - wanted_by(orders[..place], kind), 0)
-        and left.count(kind) + sent_of(shares, kind) == toys.count(kind)
+        and left.count(kind) + shared_of(shares, kind) == toys.count(kind)
     }
 
     invariant every share in shares {
-      share.sent == share.order.count or left.count(share.order.kind) == 0
+      share.count == share.order.count or left.count(share.order.kind) == 0
     }
 
-    shares.push(left.deliver(order))
+    shares.push(take_share(edit left, order))
   }
 
   shares
+}
+
+// Takes as much as the order needs from the toys that are left, or all of its kind if that's fewer.
+fn take_share(edit left: Shelf, order: Order) -> Share {
+  claim result.order == order and result.count == min(order.count, (old left).count(order.kind))
+  claim every kind: Kind {
+    left.count(kind) == (old left).count(kind) - if kind == order.kind { result.count } else { 0 }
+  }
+
+  count = min(order.count, left.count(order.kind))
+  left.remove(order.kind, count)
+  Share { order, count }
 }
 
 // Returns the place of the first order that would be short. A shift asks this every second, so it
@@ -126,6 +144,6 @@ pub fn first_short(toys: Shelf, orders: [Order]) -> Size? {
   none
 }
 
-pub fn share_for(order: Order, shares: [Delivery]) -> Delivery {
+pub fn share_for(order: Order, shares: [Share]) -> Share {
   shares.first_where(share => share.order == order) else panic("an open order is in the queue")
 }

@@ -23,9 +23,19 @@ test "the listed orders come first, and then the others by number" {
 
 test "each order takes what it needs of its kind from the toys that are left" {
   orders = Queue(open_orders(), :only([3])).orders()
-  expect share_out(tops(0), orders).map(share => share.sent) == [0, 0, 0, 0]
-  expect share_out(tops(7), orders).map(share => share.sent) == [4, 3, 0, 0]
-  expect share_out(tops(99), orders).map(share => share.sent) == [4, 5, 0, 2]
+  expect share_out(tops(0), orders).map(share => share.count) == [0, 0, 0, 0]
+  expect share_out(tops(7), orders).map(share => share.count) == [4, 3, 0, 0]
+  expect share_out(tops(99), orders).map(share => share.count) == [4, 5, 0, 2]
+}
+
+test "taking a share leaves the rest of its kind, and the other kinds" {
+  var left = tops(19)
+  left.add(:boat, 5)
+  for count in [10, 9, 0] {
+    expect take_share(edit left, order_for(1, 10, :top)).count == count
+  }
+
+  expect left.count(:top) == 0 and left.count(:boat) == 5
 }
 
 test "the first order that's short is the first that doesn't get all it needs" {

@@ -6,12 +6,16 @@ import ./crew { Person, Worker, hire, person_count }
 import ./line { Finished, Line }
 import ./orders { Delivery, Order, Shelf, day_count, days_of_notice, draw_orders }
 import ./plan { Fill, Plan }
-import ./queue { Queue, is_shared_out, nobody_jumps_the_queue, sent_of, share_for, share_out }
+import ./queue { Queue, Share, is_shared_out, nobody_jumps_the_queue, share_for, share_out }
 import ./shift { Shift }
 import ./workshop { Bench, Kind }
 
-// `shares` is how the shelf was shared out along the queue that evening, before anything was sent.
-pub data Day { number: Int, shift: Shift, shares: List<Delivery>, deliveries: List<Delivery> }
+pub data Day {
+  number: Int,
+  shift: Shift,
+  shares: List<Share>,  // of the evening's shelf, for every open order, before anything was sent
+  deliveries: List<Delivery>,  // for just the orders that were due
+}
 
 pub fn Day.takings(self) -> Int {
   claim result
@@ -162,7 +166,8 @@ pub fn Season.work_a_day(edit self, plan: Plan) {
     and nobody_jumps_the_queue(day.shares)
 
   // Each order that goes out is sent just its share.
-  claim @days.last() is some(day) and every delivery in day.deliveries { day.shares.has(delivery) }
+  claim @days.last() is some(day)
+    and every delivery in day.deliveries { is_its_share(delivery, day.shares) }
 
   number = @today()
   queue = Queue(@open_orders(), plan.fill)
@@ -178,7 +183,7 @@ pub fn Season.work_a_day(edit self, plan: Plan) {
   keep_skills(edit @crew, worked.line)
   shelve(edit @shelf, worked)
   shares = share_out(@shelf, queue.orders())
-  deliveries = ship(edit @shelf, shares, @orders.filter(order => order.due == number))
+  deliveries = deliver(edit @shelf, shares, @orders.filter(order => order.due == number))
   @days.push(Day { number, shift: worked, shares, deliveries })
 }
 
@@ -205,8 +210,9 @@ fn shelve(edit shelf: Shelf, worked: Shift) {
   for kind in Kind.all { shelf.add(kind, worked.count(kind, :good)) }
 }
 
-fn ship(edit shelf: Shelf, shares: [Delivery], due: [Order]) -> List<Delivery> {
-  proved require every share in shares { share.sent <= share.order.count }
+// Sends each order that's due its share of the shelf.
+fn deliver(edit shelf: Shelf, shares: [Share], due: [Order]) -> List<Delivery> {
+  proved require every share in shares { share.count <= share.order.count }
 
   // Each toy is sold at most once.
   claim every kind: Kind {
@@ -214,13 +220,13 @@ fn ship(edit shelf: Shelf, shares: [Delivery], due: [Order]) -> List<Delivery> {
   }
 
   claim are_for(result, due)
-  claim every delivery in result { shares.has(delivery) }
+  claim every delivery in result { is_its_share(delivery, shares) }
 
   var deliveries = List<Delivery>()
   for order in due {
     share = share_for(order, shares)
-    shelf.remove(order.kind, share.sent)
-    deliveries.push(share)
+    shelf.remove(order.kind, share.count)
+    deliveries.push(Delivery { order, sent: share.count })
   }
 
   deliveries
