@@ -1,6 +1,8 @@
-// Marta's remarks on a shift, which point the player at what cost the most.
+// Marta's remarks on a shift, on long waits and on toys that came back. They're rules of thumb, and
+// needn't be about what cost the most.
 import ./crew { Person, Worker }
 import ./line { Post }
+import ./rival { rank }
 import ./shift { Shift, to_minutes }
 import ./workshop { Bench, Kind }
 
@@ -40,12 +42,15 @@ fn has_several_kinds(shift: Shift) -> Bool {
 }
 
 // Whether `one` comes before `other` in Marta's own lineup, which runs from slowest to quickest.
+// It's written out, and doesn't call `rank`, so that the claims below check that function too.
 spec fn ranks_slower(one: Person, other: Person) -> Bool {
   ranking: [Person; 5] = [:dev, :ada, :effie, :cleo, :bo]
   any low in 0..5, high in low + 1..5 { ranking[low] == one and ranking[high] == other }
 }
 
-// Returns whoever held up `waiter` by being slower, if any of those ahead did.
+// Returns the worker whom Marta blames for holding up `waiter`, if there is one. It has to be
+// someone ahead whom she ranks slower, and whose day's work really took longer than it would take
+// `waiter`.
 fn slow_hands(ahead: [Post], waiter: Worker) -> Post? {
   // Nobody is called slow unless they were the slower one at a step that they worked on today.
   claim if result is some(slow) {
@@ -68,7 +73,7 @@ fn slow_hands(ahead: [Post], waiter: Worker) -> Post? {
     }
   }
 
-  slower = ahead.filter(post => post.worker.person.speed < waiter.person.speed)
+  slower = ahead.filter(post => rank(post.worker.person) < rank(waiter.person))
   slowest = try slower.max_by(post => seconds_lost(post, waiter))
   if seconds_lost(slowest, waiter) >= notable_lag { slowest } else { none }
 }

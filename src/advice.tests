@@ -12,25 +12,25 @@ test "Marta points out a quick worker who is stuck behind a slow one" {
   ]
 }
 
-test "she doesn't call Dev slow when practice has made him the quicker one" {
+test "Marta doesn't call Dev slow when practice has made him the quicker one" {
   // Dev only saws and carves, at a pace of 60 or more. Ada's pace at both is 42.
   plan = Plan { lineup: [:ada, :dev, :bo, :cleo, :effie], mix: [1, 0, 0, 0], inspections: [] }
   expect first_remarks(plan, seed: 6)[0].starts_with("Ada waited")
   expect not first_remarks(plan, seed: 6)[0].contains("slow ones")
 }
 
-test "she doesn't ask for toys of a like size when they're all tops" {
+test "Marta doesn't ask for toys of a like size when they're all tops" {
   plan = Plan { lineup: [:dev, :ada, :effie, :cleo, :bo], mix: [1, 0, 0, 0], inspections: [:wrap] }
   expect first_remarks(plan) is [remark]
     and remark.starts_with("Dev waited")
     and not remark.contains("like size")
 }
 
-test "she has nothing to say when nobody waits and nothing comes back" {
+test "Marta has nothing to say when nobody waits and nothing comes back" {
   expect first_remarks(Plan { lineup: [:bo], mix: [1, 0, 0, 0], inspections: [:wrap] }).is_empty()
 }
 
-test "she says nothing of waiting if anyone at work has a limit, even one that holds nobody back" {
+test "Marta says nothing of waiting if anyone at work has a limit, even one of wrap" {
   var plan = Plan { lineup: [:bo, :cleo, :ada], mix: [1, 1, 1, 1], inspections: [] }
   [waiting, returns] = first_remarks(plan, seed: 5) else panic("she makes both remarks")
 
@@ -41,7 +41,7 @@ test "she says nothing of waiting if anyone at work has a limit, even one that h
   expect first_remarks(plan, seed: 5) == [returns]
 }
 
-test "a player who inspects just where she says gets no toy back" (seed: Int, choices: Choices) {
+test "a player who inspects just where Marta says gets no toy back" (seed: Int, choices: Choices) {
   set_time_limit(120s)
   plan = choices.plan()
   said = first_remarks(plan, seed).join(" ")

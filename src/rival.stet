@@ -1,17 +1,23 @@
 // Marta, who ran the workshop last year. Some seasons are much harder than others, so the player is
 // judged against what her routine earns with the same crew and orders.
+import ./crew { Person }
 import ./plan { Plan, opening_mix }
 import ./season { Season }
 
 pub fn martas_coins(seed: Int) -> Int {
   var season = Season(seed)
-  while not season.is_over() { season.work_a_day(martas_plan(season)) }
+  while not season.is_over() { season.work_a_day(martas_plan()) }
   season.coins()
 }
 
+// Marta ranks people by their natural speed, whatever they've learned, and a higher rank is
+// quicker. Her lineup and her remarks both go by this, so that she never talks a player out of her
+// own order.
+pub fn rank(person: Person) -> Int { person.speed }
+
 // She lines everyone up from slowest to quickest, fills every order, and inspects only at the end.
-fn martas_plan(season: Season) -> Plan {
-  lineup = season.crew.map(worker => worker.person).sorted_by(person => person.speed)
+fn martas_plan() -> Plan {
+  lineup = Person.all.sorted_by(person => rank(person))
   Plan { lineup, fill: :all, mix: opening_mix, inspections: [:wrap] }
 }
 

@@ -8,15 +8,24 @@ const seeds = [1, 2, 3, 4]
 fn coins_with(change: fn(Plan) -> Plan) -> Int {
   seeds.sum(seed => {
     var season = Season(seed)
-    while not season.is_over() { season.work_a_day(change(martas_plan(season))) }
+    while not season.is_over() { season.work_a_day(change(martas_plan())) }
     season.coins()
   })
 }
 
-test "each of the player's three choices is worth getting right, and Marta can be beaten" {
-  martas = seeds.sum(seed => martas_coins(seed))
+fn martas_total() -> Int { seeds.sum(seed => martas_coins(seed)) }
+
+test "Marta lines everyone up from slowest to quickest" {
+  expect martas_plan().lineup == [:dev, :ada, :effie, :cleo, :bo]
+}
+
+test "Marta would earn less with her lineup reversed, with no list or with no inspection" {
+  martas = martas_total()
   expect coins_with(plan => Plan { ..plan, lineup: plan.lineup.reversed() }) < martas
   expect coins_with(plan => Plan { ..plan, fill: :only([]) }) < martas
   expect coins_with(plan => Plan { ..plan, inspections: [] }) < martas
-  expect coins_with(plan => Plan { ..plan, lineup: [:ada, :effie, :cleo, :bo] }) > martas
+}
+
+test "Marta can be beaten by leaving Dev at home" {
+  expect coins_with(plan => Plan { ..plan, lineup: [:ada, :effie, :cleo, :bo] }) > martas_total()
 }
