@@ -26,17 +26,9 @@ fn expect_game_matches_model(seed: Int, plans: [Plan]) {
 
     report = player.say("report")
     expect printed.starts_with(report)
-    (tables, advice) = report.cut_text("Marta says")
-    expect squeezed(tables)
-      == expected.shift_report(diary, day) + books.settle(diary, orders, day, plan.fill)
-    remarks = squeezed(advice else "")
-    topics = expected.topics(diary)
-    expect remarks.size == topics.size
-    for nth, remark in remarks {
-      expect remark.contains(topics[nth]) and expected.keeps_to_her_routine(remark)
-      expect expected.is_true_remark(diary, remark) and expected.is_news(diary, remark)
-    }
-
+    accounts = books.settle(diary, orders, day, plan.fill)
+    expect squeezed(report)
+      == expected.shift_report(diary, day) + accounts + expected.remarks(diary)
     expect printed.contains(": {books.coins} coins")
     expect squeezed(player.say("crew")).ends_with(expected.skills(crew))
     if day == 7 {

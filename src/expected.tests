@@ -308,51 +308,36 @@ fn marker(glimpse: Glimpse) -> Text {
   "{glimpse.person.title[..1]}{number}{mark}"
 }
 
-// Whether a remark of Marta's has its facts right, and its advice fits the shift.
-pub fn is_true_remark(diary: Diary, remark: Str) -> Bool {
+// The end of the report, word for word, or nothing if Marta has no remark to make.
+pub fn remarks(diary: Diary) -> List<Text> {
+  lines = [remark_on_waiting(diary), remark_on_returns(diary)].filter_map(remark => remark)
+  if lines.is_empty() { [] } else { ["Marta says"] + lines }
+}
+
+fn remark_on_returns(diary: Diary) -> Text? {
+  count = diary.toys.count(toy => toy.outcome == "returned")
+  if count < 3 { return none }
+  "{count} toys came back. Inspecting after wrap would have caught them all."
+}
+
+fn remark_on_waiting(diary: Diary) -> Text? {
   waits = diary.hands.map(hand => seconds_by_bench(diary, hand, "waiting").sum())
-  for place, hand in diary.hands {
-    if remark.starts_with("{hand.title()} waited {(waits[place] + 30) / 60} minutes.") {
-      return diary.hands.all(anyone => anyone.furthest is none)
-        and waits[place] == waits.max()
-        and is_fair_advice(diary, place, remark)
-    }
+  place = waits.find_max_by(seconds => seconds) else panic("someone is at work")
+  if waits[place] < 90 * 60 or diary.hands.any(hand => hand.furthest is not none) { return none }
+
+  waiter = diary.hands[place]
+  slow = diary.hands[place + 1..].filter(
+    hand => hand.rank() < waiter.rank() and lag(diary, hand, waiter) >= 60
+  )
+  advice = if slow.max_by(hand => lag(diary, hand, waiter)) is some(slowest) {
+    "Quick hands are wasted behind slow ones like {slowest.title()}'s."
+  } else if diary.toys.all(toy => toy.kind == diary.toys[0].kind) {
+    "Fewer workers would jam less."
+  } else {
+    "Fewer workers, or toys of a like size, would jam less."
   }
 
-  returned = diary.toys.filter(toy => toy.outcome == "returned")
-  Bench.all.any(bench => {
-    returned.all(toy => toy.slips().any(slip => Int(slip.bench) <= Int(bench)))
-      and remark
-        == "{returned.size} toys came back. Inspecting after {bench.name} would have caught them all."
-  })
-}
-
-// What Marta's remarks should be about, in order, as the words that mark each one.
-pub fn topics(diary: Diary) -> List<Text> {
-  var words = List<Text>()
-  if diary.hands.all(hand => hand.furthest is none)
-      and diary.hands.any(hand => seconds_by_bench(diary, hand, "waiting").sum() >= 90 * 60) {
-    words.push("waited")
-  }
-
-  if diary.toys.count(toy => toy.outcome == "returned") >= 3 { words.push("came back") }
-  words
-}
-
-// Whether a remark keeps to Marta's own routine, in which she inspects at wrap and nowhere else.
-pub fn keeps_to_her_routine(remark: Str) -> Bool {
-  Bench.all.all(bench => bench == :wrap or not remark.contains(bench.name))
-}
-
-// Whether a remark suggests only changes that the player could make, and hasn't made already.
-pub fn is_news(diary: Diary, remark: Str) -> Bool {
-  if remark.contains("Fewer workers") and diary.hands.size == 1 { return false }
-  if remark.contains("like size") and diary.toys.all(toy => toy.kind == diary.toys[0].kind) {
-    return false
-  }
-
-  not diary.spent.keys()
-    .any(((_, bench, doing)) => doing == "inspecting" and remark.contains("after {bench.name}"))
+  "{waiter.title()} waited {(waits[place] + 30) / 60} minutes. {advice}"
 }
 
 // Where Marta ranks them, counting from the slowest.
@@ -360,29 +345,13 @@ fn Hand.rank(self) -> Int {
   ["Dev", "Ada", "Effie", "Cleo", "Bo"].find(@title()) else panic("she ranks everyone")
 }
 
-// Of those ahead of the waiter whom she ranks slower, Marta may only call one slow who is, and has
-// to if any plainly is. She may call nobody else slow.
-fn is_fair_advice(diary: Diary, waiter: Int, remark: Str) -> Bool {
-  lags = diary.hands[waiter + 1..]
-    .filter(hand => hand.rank() < diary.hands[waiter].rank())
-    .map(hand => (hand.title(), lag(diary, hand, diary.hands[waiter])))
-  if remark.contains("slow ones") {
-    lags.any(((name, seconds)) => seconds > 0.0 and remark.ends_with("like {name}'s."))
-  } else {
-    lags.all(((_, seconds)) => seconds < 120.0)
-  }
-}
-
-// How many seconds longer the work in `slow`'s name takes them than it would take `quick`.
-fn lag(diary: Diary, slow: Hand, quick: Hand) -> F64 {
-  var seconds = 0.0
-  for toy in diary.toys {
-    for (person, bench), work in toy.work {
-      if person == slow.worker.person {
-        seconds += F64(work) / F64(slow.worker.pace(bench))
-        seconds -= F64(work) / F64(quick.worker.pace(bench))
-      }
-    }
+// How much longer the work on the job cards in `slow`'s name takes them than it would take `quick`,
+// counting whole seconds at each step.
+fn lag(diary: Diary, slow: Hand, quick: Hand) -> Int {
+  var seconds = 0
+  for bench in Bench.all {
+    work = diary.toys.sum(toy => toy.work.get((slow.worker.person, bench)) else 0)
+    seconds += work / slow.worker.pace(bench) - work / quick.worker.pace(bench)
   }
 
   seconds
