@@ -1,7 +1,7 @@
 // Reads a line that the player typed.
 import printf
 import ./crew { Person }
-import ./plan { Fill, Limits, Lineup, Mix, Weight, max_weight, no_limits }
+import ./plan { Change, Fill, Limits, Lineup, Mix, Weight, max_weight, no_limits }
 import ./shift { opening_hour }
 import ./workshop { Bench, Kind, kind_count }
 
@@ -10,11 +10,7 @@ pub type Screen = help | plan | orders | crew | toys | report | defects
 
 pub type Command =
   | show(Screen)
-  | lineup(Lineup)
-  | limit(Limits)
-  | fill(Fill)
-  | mix(Mix)
-  | inspect(List<Bench>)
+  | change(Change)
   | card(Int)
   | watch(minute: Int)  // since the shift began
   | run
@@ -30,11 +26,11 @@ pub fn parse(line: Str) -> Command? {
   verb = try words.first()
   rest = words[1..]
   match verb {
-    "lineup" => :lineup(parse_lineup(rest))
-    "limit" => :limit(parse_limits(rest))
-    "fill" => :fill(parse_fill(rest))
-    "mix" => :mix(parse_mix(rest))
-    "inspect" => :inspect(parse_inspections(rest))
+    "lineup" => :change(:lineup(parse_lineup(rest)))
+    "limit" => :change(:limit(parse_limits(rest)))
+    "fill" => :change(:fill(parse_fill(rest)))
+    "mix" => :change(:mix(parse_mix(rest)))
+    "inspect" => :change(:inspect(parse_inspections(rest)))
     "card" => :card(parse_toy_number(rest))
     "watch" => :watch(parse_time(rest))
     else => {

@@ -8,16 +8,16 @@ expect parse(" RUN ") == :run and parse("crew") == :show(:crew)
 expect parse("card #12") == :card(12) and refusal("card") == "Give a toy's number, as in: card 12"
 
 test "names can be shortened, and separated by commas" {
-  expect parse("lineup Dev, ada,BO") == :lineup([:dev, :ada, :bo])
-  expect parse("lineup e d c b a") == :lineup([:effie, :dev, :cleo, :bo, :ada])
-  expect parse("inspect w san wrap") == :inspect([:sand, :wrap])
-  expect parse("inspect none") == :inspect([])
+  expect parse("lineup Dev, ada,BO") == :change(:lineup([:dev, :ada, :bo]))
+  expect parse("lineup e d c b a") == :change(:lineup([:effie, :dev, :cleo, :bo, :ada]))
+  expect parse("inspect w san wrap") == :change(:inspect([:sand, :wrap]))
+  expect parse("inspect none") == :change(:inspect([]))
 }
 
 test "a limit is a worker and then a bench" {
-  expect parse("limit dev saw, B san") == :limit([none, :sand, none, :saw, none])
-  expect parse("limit c c d d") == :limit([none, none, :carve, :drill, none])
-  expect parse("LIMIT NONE") == :limit(no_limits)
+  expect parse("limit dev saw, B san") == :change(:limit([none, :sand, none, :saw, none]))
+  expect parse("limit c c d d") == :change(:limit([none, none, :carve, :drill, none]))
+  expect parse("LIMIT NONE") == :change(:limit(no_limits))
 }
 
 test "limits that aren't in pairs are refused, before any name is looked up" {
@@ -35,13 +35,14 @@ test "of the other mistakes in a limit, the first from the left is explained" {
 }
 
 test "a mix takes a number before each toy" {
-  expect parse("mix 3 tops 1 train") == :mix([3, 0, 0, 1])
-  expect parse("mix horse, 999 b, 0 tr") == :mix([0, 999, 1, 0])
+  expect parse("mix 3 tops 1 train") == :change(:mix([3, 0, 0, 1]))
+  expect parse("mix horse, 999 b, 0 tr") == :change(:mix([0, 999, 1, 0]))
 }
 
 test "a list is all, none, or the orders' numbers" {
-  expect parse("fill 3, 1 4") == :fill(:only([3, 1, 4]))
-  expect parse("FILL ALL") == :fill(:all) and parse("fill none") == :fill(:only([]))
+  expect parse("fill 3, 1 4") == :change(:fill(:only([3, 1, 4])))
+  expect parse("FILL ALL") == :change(:fill(:all))
+    and parse("fill none") == :change(:fill(:only([])))
 }
 
 test "any other list is refused, before a repeated number is looked for" {

@@ -2,7 +2,7 @@
 import ./commands { Command, Refusal, Screen }
 import ./crew { Person }
 import ./layout { paragraphs }
-import ./plan { Plan, opening_mix }
+import ./plan { Change, Plan, opening_mix }
 import ./replay
 import ./report
 import ./rival
@@ -56,32 +56,7 @@ fn Game.obey(edit self, command: Command) -> Text {
 
   match command {
     :show(screen) => @show(screen)
-    :lineup(lineup) => {
-      @check_open()
-      @plan.lineup = lineup
-      screens.lineup_line(@plan)
-    }
-    :limit(limits) => {
-      @check_open()
-      @plan.limits = limits
-      screens.limit_line(@plan)
-    }
-    :fill(fill) => {
-      @check_open()
-      if fill is :only(numbers) { @check_orders(numbers) }
-      @plan.fill = fill
-      screens.fill_line(@plan)
-    }
-    :mix(mix) => {
-      @check_open()
-      @plan.mix = mix
-      screens.mix_line(@plan)
-    }
-    :inspect(benches) => {
-      @check_open()
-      @plan.inspections = benches
-      screens.inspections_line(@plan)
-    }
+    :change(change) => @change_plan(change)
     :card(number) => {
       worked = @last_day().shift
       tracing.show_card(worked, number) else fail Refusal {
@@ -125,6 +100,13 @@ fn Game.show(self, screen: Screen) -> Text {
     :report => report.show_day(@last_day())
     :defects => tracing.show_defects(@last_day().shift)
   }
+}
+
+fn Game.change_plan(edit self, change: Change) -> Text {
+  @check_open()
+  if change is :fill(:only(numbers)) { @check_orders(numbers) }
+  @plan.apply(change)
+  screens.confirmation(@plan, change)
 }
 
 fn Game.last_day(self) -> read Day {

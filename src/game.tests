@@ -18,12 +18,14 @@ fn opening_plan_with(limit_line: Str) -> Text {
 
 test "every command gets an answer, whatever the plan and the seed" (
   seed: Int,
+  changes: List<Change>,
   typed: List<Command>,
 ) {
   set_time_limit(120s)
 
   var game = quick_game(seed)
-  for command in typed + [:run, :show(:defects), :card(1), :watch(0)] {
+  planning = changes.map(change => Command.change(change))
+  for command in planning + typed + [:run, :show(:defects), :card(1), :watch(0)] {
     answer = game.obey(command) catch refusal { refusal.message }
     expect not answer.is_blank()
   }

@@ -33,6 +33,19 @@ pub data Plan {
   inspections: List<Bench>,
 }
 
+// A new value for one part of the plan.
+pub type Change = lineup(Lineup) | limit(Limits) | fill(Fill) | mix(Mix) | inspect(List<Bench>)
+
+pub fn Plan.apply(edit self, change: Change) {
+  match change {
+    :lineup(lineup) => @lineup = lineup
+    :limit(limits) => @limits = limits
+    :fill(fill) => @fill = fill
+    :mix(mix) => @mix = mix
+    :inspect(benches) => @inspections = benches
+  }
+}
+
 // Returns the bench where toys would be held for ever, if there is one. That's the last worker's
 // limit, if it's short of wrap, since nobody takes a toy over from them.
 pub fn Plan.dead_end(self) -> Bench? {

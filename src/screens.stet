@@ -2,7 +2,7 @@
 import ./crew { Person, Worker }
 import ./layout { bench_heading, bench_row, columns, indented, or_dot, paragraphs }
 import ./orders { day_count }
-import ./plan { Plan, no_limits }
+import ./plan { Change, Plan, no_limits }
 import ./rival { judge }
 import ./season { Season, apology_for }
 import ./toy { seconds_to_inspect }
@@ -97,12 +97,23 @@ pub fn show_plan(plan: Plan) -> Text {
   "The plan\n" + indented(lines + [fill_line(plan), mix_line(plan), inspections_line(plan)])
 }
 
-pub fn lineup_line(plan: Plan) -> Text {
+// Returns the line of the plan that `change` has just set.
+pub fn confirmation(plan: Plan, change: Change) -> Text {
+  match change {
+    :lineup(_) => lineup_line(plan)
+    :limit(_) => limit_line(plan)
+    :fill(_) => fill_line(plan)
+    :mix(_) => mix_line(plan)
+    :inspect(_) => inspections_line(plan)
+  }
+}
+
+fn lineup_line(plan: Plan) -> Text {
   names = plan.lineup.map(person => "{person.title}").join(" > ")
   "Lineup: {names} (wages {plan.lineup.sum(person => person.wage)})"
 }
 
-pub fn limit_line(plan: Plan) -> Text {
+fn limit_line(plan: Plan) -> Text {
   limits = Person.all.filter_map(
     person => plan.limits[Int(person)].map(bench => "{person.title} to {bench.name}")
   )
@@ -110,18 +121,18 @@ pub fn limit_line(plan: Plan) -> Text {
   "Limit: " + limits.sorted().join(", ")
 }
 
-pub fn fill_line(plan: Plan) -> Text {
+fn fill_line(plan: Plan) -> Text {
   :only(numbers) = plan.fill else return "Fill: all"
   if numbers.is_empty() { return "Fill: none" }
   "Fill: " + numbers.map(number => "{number}").join(", ")
 }
 
-pub fn mix_line(plan: Plan) -> Text {
+fn mix_line(plan: Plan) -> Text {
   kinds = Kind.all.filter(kind => plan.mix[Int(kind)] > 0)
   "Mix: " + kinds.map(kind => kind.counted(plan.mix[Int(kind)])).join(", ")
 }
 
-pub fn inspections_line(plan: Plan) -> Text {
+fn inspections_line(plan: Plan) -> Text {
   if plan.inspections.is_empty() { return "Inspect: none" }
   "Inspect: after " + plan.inspections.map(bench => "{bench.name}").join(", ")
 }
