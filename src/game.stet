@@ -58,28 +58,14 @@ fn Game.obey(edit self, command: Command) -> Text {
     :show(screen) => @show(screen)
     :change(change) => @change_plan(change)
     :card(number) => {
-      worked = @last_day().shift
-      tracing.show_card(worked, number) else fail Refusal {
-        message: "The last shift's toys are numbered 1 to {worked.line.started}.",
-      }
+      @check_toy(number)
+      tracing.show_card(@last_day().shift, number)
     }
     :watch(minute) => {
-      worked = @last_day().shift
-      last_minute = worked.snapshots.size - 1
-      replay.show_replay(worked, minute) else fail Refusal {
-        message: "You can watch the last shift from {clock(0)} to {clock(60 * last_minute)}.",
-      }
+      @check_minute(minute)
+      replay.show_replay(@last_day().shift, minute)
     }
-    :run => {
-      @check_open()
-      @check_way_out()
-      @season.work_a_day(@plan)
-      if @plan.fill is :only(numbers) {
-        @plan.fill = :only(numbers.filter(number => @season.is_open(number)))
-      }
-
-      paragraphs([report.show_day(@season.days[@season.days.size - 1]), @status()])
-    }
+    :run => @run_shift()
     :quit => {
       @has_quit = true
       "You lock up with {@season.coins()} coins. To play this season again: --seed {@seed}"
@@ -107,6 +93,21 @@ fn Game.change_plan(edit self, change: Change) -> Text {
   if change is :fill(:only(numbers)) { @check_orders(numbers) }
   @plan.apply(change)
   screens.confirmation(@plan, change)
+}
+
+fn Game.run_shift(edit self) -> Text {
+  @check_open()
+  @check_way_out()
+  @season.work_a_day(@plan)
+  @drop_sent_orders()
+  paragraphs([report.show_day(@season.days[@season.days.size - 1]), @status()])
+}
+
+// An order drops off the list once it has gone out, whole or not, and the rest keep their order.
+fn Game.drop_sent_orders(edit self) {
+  if @plan.fill is :only(numbers) {
+    @plan.fill = :only(numbers.filter(number => @season.is_open(number)))
+  }
 }
 
 fn Game.last_day(self) -> read Day {
@@ -141,5 +142,19 @@ fn Game.check_orders(self, numbers: [Int]) {
   open = @season.open_orders()
   fail Refusal {
     message: "The open orders are numbered {open[0].number} to {open[open.size - 1].number}.",
+  }
+}
+
+fn Game.check_toy(self, number: Int) {
+  started = @last_day().shift.line.started
+  if 1 <= number <= started { return }
+  fail Refusal { message: "The last shift's toys are numbered 1 to {started}." }
+}
+
+fn Game.check_minute(self, minute: Int) {
+  last_minute = @last_day().shift.snapshots.size - 1
+  if 0 <= minute <= last_minute { return }
+  fail Refusal {
+    message: "You can watch the last shift from {clock(0)} to {clock(60 * last_minute)}.",
   }
 }

@@ -4,9 +4,9 @@ import ./shift { Shift, Sighting, clock }
 
 const minutes_shown = 30
 
-// `from` is in minutes since the shift began. Returns none if the shift wasn't running then.
-pub fn show_replay(shift: Shift, from: Int) -> Text? {
-  if not 0 <= from < shift.snapshots.size { return none }
+// `from` is in minutes since the shift began.
+pub fn show_replay(shift: Shift, from: Int) -> Text {
+  require 0 <= from < shift.snapshots.size
 
   var rows = [bench_heading()].list()
   for offset, sightings in shift.snapshots[from..].first_items(minutes_shown) {

@@ -18,9 +18,11 @@ pub fn show_defects(shift: Shift) -> Text {
   "Defects (for one toy's story, type card and its number)\n" + columns(rows, text_columns: 4)
 }
 
-// Returns none if the shift had no toy with that number.
-pub fn show_card(shift: Shift, number: Int) -> Text? {
-  done = try shift.line.finished.first_where(each => each.toy.number == number)
+pub fn show_card(shift: Shift, number: Int) -> Text {
+  require 1 <= number <= shift.line.started
+
+  done = shift.line.finished.first_where(each => each.toy.number == number)
+    else panic("every toy that's started comes off the line")
   var rows = [bench_heading()].list()
   for post in shift.line.posts {
     person = post.worker.person

@@ -1,4 +1,4 @@
-import ./helpers { first_day }
+import ./helpers { Player, first_day }
 import ./plan { Plan }
 
 const sample_plan = Plan {
@@ -24,9 +24,12 @@ test "a job card shows each worker's part of each step, and what went wrong" {
 }
 
 test "every toy has a card, and no other number does" {
-  shift = first_day(sample_plan).shift
+  started = first_day(sample_plan).shift.line.started
+  var player = Player(1)
+  player.type_plan(sample_plan)
+  _ = player.say("run")
   for number in -1..100 {
-    expect (show_card(shift, number) is not none) == (1 <= number <= shift.line.started)
+    expect player.say("card {number}").starts_with("Job card") == (1 <= number <= started)
   }
 }
 
