@@ -117,7 +117,7 @@ fn parse_mix(words: [Str]) -> Mix {
       continue
     }
 
-    kind = Kind.all[choose(word, "toy", Kind.all.map(each => each.plural()))]
+    kind = choose(word, "toy", Kind.all, each => each.plural())
     if named.has(kind) {
       fail Refusal { message: "The mix names {kind.plural()} twice." }
     }
@@ -167,23 +167,21 @@ fn parse_time(words: [Str]) -> Int {
   fail Refusal { message: "Give a time of day, as in: watch 14:30" }
 }
 
-fn parse_person(word: Str) -> Person {
-  Person.all[choose(word, "worker", Person.all.map(each => each.name))]
-}
+fn parse_person(word: Str) -> Person { choose(word, "worker", Person.all, each => each.name) }
 
-fn parse_bench(word: Str) -> Bench {
-  Bench.all[choose(word, "bench", Bench.all.map(each => each.name))]
-}
+fn parse_bench(word: Str) -> Bench { choose(word, "bench", Bench.all, each => each.name) }
 
-// Returns the position of the one name that begins with `word`.
-fn choose(word: Str, noun: Str, names: [Text]) -> Size {
-  matches = names.filter(name => name.starts_with(word))
-  if matches.size > 1 {
-    fail Refusal { message: "{quoted(word)} could be {matches.join(" or ")}." }
-  }
+// Returns the one option whose name begins with `word`.
+fn choose<T: Plain>(word: Str, noun: Str, options: [T], name_of: fn(T) -> Text) -> T {
+  matches = options.filter(option => name_of(option).starts_with(word))
+  if matches is [only] { return only }
 
-  names.find_where(name => name.starts_with(word)) else fail Refusal {
-    message: "There's no {noun} {quoted(word)}. Choose from {names.join(", ")}.",
+  fail Refusal {
+    message: if matches.is_empty() {
+      "There's no {noun} {quoted(word)}. Choose from {options.map(name_of).join(", ")}."
+    } else {
+      "{quoted(word)} could be {matches.map(name_of).join(" or ")}."
+    },
   }
 }
 
