@@ -3,7 +3,8 @@
 import ./crew { Person, Worker }
 import ./line { Post }
 import ./rival { rank }
-import ./shift { Shift, to_minutes }
+import ./shift { Shift }
+import ./times { to_minutes }
 import ./workshop { Bench, Kind }
 
 // Less than this isn't worth a remark.

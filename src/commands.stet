@@ -2,7 +2,7 @@
 import printf
 import ./crew { Person }
 import ./plan { Change, Fill, Limits, Lineup, Mix, Weight, max_weight, no_limits }
-import ./shift { opening_hour }
+import ./times { opening_hour }
 import ./workshop { Bench, Kind, kind_count }
 
 // The screens that are shown by typing just their name.

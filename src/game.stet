@@ -8,7 +8,7 @@ import ./report
 import ./rival
 import ./screens
 import ./season { Day, Season }
-import ./shift { clock }
+import ./times { clock }
 import ./tracing
 
 pub type Game {

@@ -1,6 +1,7 @@
 // Plays back part of a shift, with a line for each minute.
 import ./layout { bench_heading, bench_row, columns }
-import ./shift { Shift, Sighting, clock }
+import ./shift { Shift, Sighting }
+import ./times { clock }
 
 const minutes_shown = 30
 

@@ -5,7 +5,8 @@ import ./line { Activity, Fate, Post }
 import ./orders { Delivery }
 import ./queue { share_for }
 import ./season { Day }
-import ./shift { Shift, clock, to_minutes }
+import ./shift { Shift }
+import ./times { clock, to_minutes }
 import ./workshop { Bench, Kind }
 
 pub fn show_day(day: Day) -> Text {

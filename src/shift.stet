@@ -9,7 +9,6 @@ import ./plan { Plan }
 import ./queue { first_short, is_first_short }
 import ./workshop { Bench, Kind }
 
-pub const opening_hour = 8
 pub const seconds_until_bell = 8 * 3600
 
 // Where a worker was at one moment, and what they were doing.
@@ -239,13 +238,4 @@ pub fn Shift.longest_wait(self, person: Person) -> Bench {
 
 pub fn Shift.count(self, kind: Kind, fate: Fate) -> Size {
   @line.finished.count(done => done.toy.kind == kind and done.fate == fate)
-}
-
-// Rounds to the nearest minute.
-pub fn to_minutes(seconds: Int) -> Int { (seconds + 30) / 60 }
-
-// Returns the time of day that many seconds into a shift, such as "09:05".
-pub fn clock(second: Int) -> Text {
-  minute = opening_hour * 60 + second / 60
-  "{(minute / 60).zero_pad(2)}:{(minute % 60).zero_pad(2)}"
 }

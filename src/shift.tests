@@ -4,8 +4,9 @@ import ./model
 import ./orders { draw_orders }
 import ./plan { no_limits }
 import ./season { Season }
+import ./times { clock }
 
-expect clock(0) == "08:00" and clock(3959) == "09:05" and clock(seconds_until_bell) == "16:00"
+expect clock(seconds_until_bell) == "16:00"
 
 fn run_novices(lineup: List<Person>) -> Shift {
   var luck = random.new(1)

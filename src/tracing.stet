@@ -1,7 +1,8 @@
 // Follows single toys back through a shift: who made them, and what went wrong.
 import ./layout { bench_heading, bench_row, columns, indented }
 import ./line { Finished, Handoff }
-import ./shift { Shift, clock }
+import ./shift { Shift }
+import ./times { clock }
 import ./toy { Defect, Toy }
 import ./workshop { Bench, work_per_minute }
 
