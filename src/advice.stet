@@ -22,10 +22,10 @@ fn on_waiting(shift: Shift) -> Text? {
   // A player who sets a limit may mean someone to wait.
   if posts.any(post => post.limit is not none) { return none }
 
-  place = posts.find_max_by(post => shift.seconds_on(post.worker.person, :waiting))
+  place = posts.find_max_by(post => shift.timesheet.seconds_on(post.worker.person, :waiting))
     else panic("a lineup isn't empty")
   waiter = posts[place].worker
-  seconds = shift.seconds_on(waiter.person, :waiting)
+  seconds = shift.timesheet.seconds_on(waiter.person, :waiting)
   if seconds < notable_wait { return none }
 
   waited = "{waiter.person.title} waited {to_minutes(seconds)} minutes"

@@ -152,7 +152,7 @@ fn Game.check_toy(self, number: Int) {
 }
 
 fn Game.check_minute(self, minute: Int) {
-  last_minute = @last_day().shift.snapshots.size - 1
+  last_minute = @last_day().shift.timesheet.snapshots.size - 1
   if 0 <= minute <= last_minute { return }
   fail Refusal {
     message: "You can watch the last shift from {clock(0)} to {clock(60 * last_minute)}.",

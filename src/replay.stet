@@ -1,16 +1,17 @@
 // Plays back part of a shift, with a line for each minute.
 import ./layout { bench_heading, bench_row, columns }
-import ./shift { Shift, Sighting }
+import ./shift { Shift }
 import ./times { clock }
+import ./timesheet { Sighting }
 
 const minutes_shown = 30
 
 // `from` is in minutes since the shift began.
 pub fn show_replay(shift: Shift, from: Int) -> Text {
-  require 0 <= from < shift.snapshots.size
+  require 0 <= from < shift.timesheet.snapshots.size
 
   var rows = [bench_heading()].list()
-  for offset, sightings in shift.snapshots[from..].first_items(minutes_shown) {
+  for offset, sightings in shift.timesheet.snapshots[from..].first_items(minutes_shown) {
     rows.push(bench_row(clock(60 * (from + offset)), bench => {
       here = sightings.filter(sighting => sighting.bench == bench)
       if here.is_empty() { "." } else { here.map(sighting => symbol(sighting)).join(" ") }

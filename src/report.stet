@@ -42,16 +42,16 @@ fn handoffs(shift: Shift) -> Text {
 }
 
 fn time_spent(shift: Shift) -> Text {
+  sheet = shift.timesheet
   var rows: List<List<Text>> = [
     [""] + Activity.all.map(activity => activity.name) + ["waited most at"],
   ]
   for post in shift.line.posts {
     person = post.worker.person
-    minutes = Activity.all.map(activity => or_dot(to_minutes(shift.seconds_on(person, activity))))
-    has_waited = to_minutes(shift.seconds_on(person, :waiting)) > 0
-    rows.push(
-      [person.title] + minutes + [if has_waited { shift.longest_wait(person).name } else { "." }]
-    )
+    minutes = Activity.all.map(activity => or_dot(to_minutes(sheet.seconds_on(person, activity))))
+    has_waited = to_minutes(sheet.seconds_on(person, :waiting)) > 0
+    waited_most_at = if has_waited { sheet.bench_with_most_waiting(person).name } else { "." }
+    rows.push([person.title] + minutes + [waited_most_at])
   }
 
   "Minutes spent\n" + columns(rows)

@@ -5,7 +5,7 @@ import ./plan { Plan }
 test "a worker alone has no handoffs, never waits, and learns only the steps that tops have" {
   day = first_day(Plan { lineup: [:effie], mix: [1, 0, 0, 0], inspections: [] })
   expect handoffs(day.shift) == "No handoffs: Effie worked alone."
-  expect day.shift.seconds_on(:effie, :waiting) == 0
+  expect day.shift.timesheet.seconds_on(:effie, :waiting) == 0
   expect Bench.all.filter(bench => progress(day.shift.line.posts[0], bench) == ".")
     == [:drill, :glue]
 }

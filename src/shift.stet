@@ -1,18 +1,16 @@
-// Runs the line for a whole shift, and records where the time went.
+// Runs the line for a whole shift.
 import random
-import ./crew { Person, Worker }
+import ./crew { Worker }
 import ./line {
   Activity, Fate, Line, are_within_a_bench, effort_left, may_idle, someone_can_act, unscrapped_toys,
 }
 import ./orders { Order, Shelf }
 import ./plan { Plan }
 import ./queue { first_short, is_first_short }
+import ./timesheet { Timesheet }
 import ./workshop { Bench, Kind }
 
 pub const seconds_until_bell = 8 * 3600
-
-// Where a worker was at one moment, and what they were doing.
-pub data Sighting { person: Person, bench: Bench, toy_number: Int?, activity: Activity }
 
 pub type Shift {
   pub readonly line: Line,
@@ -23,8 +21,7 @@ pub type Shift {
   pub readonly seconds: Size = 0,
   // This is before the bell if the line was empty when it rang.
   pub readonly last_toy_off: Size = 0,
-  pub readonly snapshots: List<List<Sighting>> = [],  // one a minute, each in the lineup's order
-  seconds_spent: Map<(Person, Bench, Activity), Int> = Map(),
+  pub readonly timesheet: Timesheet = Timesheet(),
 }
   // Each toy was started for one order, or for the mix.
   claim @started_for.size == @listed.size and @started_for.sum() + @started_for_mix == @line.started
@@ -127,7 +124,7 @@ fn Shift.tick(edit self, sequence: [Kind], edit luck: random.Rng) {
   }
 
   proof someone_can_act(old @line.posts)
-  @record(activities)
+  @timesheet.record(@seconds, @line.posts, activities)
   @seconds += 1
   if @line.finished.size > finished_before { @last_toy_off = @seconds }
 }
@@ -204,36 +201,6 @@ pub proof fn hidden_defects_are_ignored(one: Shift, other: Shift, sequence: [Kin
         .map(done => (done.toy.kind, done.fate == :scrapped))
         .count(seen => seen == (kind, false))
   }
-}
-
-fn Shift.record(edit self, activities: [Activity]) {
-  sightings = List.filled_by(activities.size, place => {
-    post = @line.posts[place]
-    Sighting {
-      person: post.worker.person,
-      bench: post.bench,
-      toy_number: post.toy?.number,
-      activity: activities[place],
-    }
-  })
-
-  for seen in sightings {
-    @seconds_spent.increment((seen.person, seen.bench, seen.activity))
-  }
-
-  if @seconds % 60 == 0 { @snapshots.push(sightings) }
-}
-
-pub fn Shift.seconds_at(self, person: Person, bench: Bench, activity: Activity) -> Int {
-  @seconds_spent.get((person, bench, activity)) else 0
-}
-
-pub fn Shift.seconds_on(self, person: Person, activity: Activity) -> Int {
-  Bench.all.sum(bench => @seconds_at(person, bench, activity))
-}
-
-pub fn Shift.longest_wait(self, person: Person) -> Bench {
-  Bench.all.max_by(bench => @seconds_at(person, bench, :waiting)) else panic("there are benches")
 }
 
 pub fn Shift.count(self, kind: Kind, fate: Fate) -> Size {

@@ -1,4 +1,4 @@
-import ./crew { hire }
+import ./crew { Person, hire }
 import ./helpers { first_day }
 import ./model
 import ./orders { draw_orders }
@@ -18,7 +18,7 @@ test "slowest first makes more toys, with less waiting, than quickest first" {
   rising = run_novices([:dev, :ada, :cleo, :bo])
   falling = run_novices([:bo, :cleo, :ada, :dev])
   expect rising.line.finished.size > falling.line.finished.size
-  expect rising.seconds_on(:bo, :waiting) < falling.seconds_on(:bo, :waiting)
+  expect rising.timesheet.seconds_on(:bo, :waiting) < falling.timesheet.seconds_on(:bo, :waiting)
 }
 
 test "the lineup decides who learns what" {
@@ -49,12 +49,13 @@ test "any plan's shift ends, with every toy and every second accounted for" (
   expect toys.size > 0
     and toys.map(toy => toy.number).sorted() == List.filled_by(toys.size, n => n + 1)
   for place, person in lineup {
-    expect Activity.all.sum(activity => shift.seconds_on(person, activity)) == shift.seconds
+    expect Activity.all.sum(activity => shift.timesheet.seconds_on(person, activity))
+      == shift.seconds
     for bench in Bench.all {
       learned =
         shift.line.posts[place].worker.practice_at(bench) - staff[Int(person)].practice_at(bench)
       expect learned == toys.sum(toy => toy.work_by(person, bench))
-      expect (learned > 0) == (shift.seconds_at(person, bench, :making) > 0)
+      expect (learned > 0) == (shift.timesheet.seconds_at(person, bench, :making) > 0)
     }
   }
 
@@ -93,8 +94,11 @@ fn expect_model_agrees(seed: Int, plan: Plan, shelved: [Kind] = []) {
     }
   }
 
-  for (person, bench, activity), seconds in shift.seconds_spent {
-    expect diary.spent.get((person, bench, activity.name)) == seconds
+  for person in Person.all {
+    for bench in Bench.all {
+      expect Activity.all.map(activity => shift.timesheet.seconds_at(person, bench, activity))
+        == Activity.all.map(activity => diary.spent.get((person, bench, activity.name)) else 0)
+    }
   }
 }
 
@@ -128,7 +132,7 @@ test "nobody is ever past their limit, or learns a step beyond it" (
     limit = plan.limits[Int(person)] else continue
     for beyond in Bench.all[Int(limit) + 1..] {
       expect post.worker.practice_at(beyond) == crew[Int(person)].practice_at(beyond)
-      expect Activity.all.all(activity => shift.seconds_at(person, beyond, activity) == 0)
+      expect Activity.all.all(activity => shift.timesheet.seconds_at(person, beyond, activity) == 0)
     }
   }
 }
