@@ -69,10 +69,10 @@ pub spec fn is_shared_out(shares: [Share], orders: [Order], toys: fn(Kind) -> In
   }
 }
 
-// Whether `short` is the place of the first order that gets too few, or none if no order does.
-pub spec fn is_first_short(short: Size?, orders: [Order], toys: fn(Kind) -> Int) -> Bool {
-  end = short else orders.size
-  (short is none or (end < orders.size and share_at(end, orders, toys) < orders[end].count))
+// Whether `found` is the place of the first order that gets too few, or none if no order does.
+pub spec fn is_first_short(found: Size?, orders: [Order], toys: fn(Kind) -> Int) -> Bool {
+  end = found else orders.size
+  (found is none or (end < orders.size and share_at(end, orders, toys) < orders[end].count))
     and every place in 0..end { share_at(place, orders, toys) == orders[place].count }
 }
 

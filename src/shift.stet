@@ -1,4 +1,6 @@
 // Runs the line for a whole shift.
+part next_toy
+
 import random
 import ./crew { Worker }
 import ./line {
@@ -16,7 +18,7 @@ pub type Shift {
   pub readonly line: Line,
   pub readonly listed: List<Order>,      // the orders to make toys for, most important first
   pub readonly shelf: Shelf,             // as it was this morning
-  pub readonly started_for: List<Size>,  // each of the listed orders
+  pub readonly started_for: List<Size>,  // how many toys were started for each order in `listed`
   pub readonly started_for_mix: Size = 0,
   pub readonly seconds: Size = 0,
   // This is before the bell if the line was empty when it rang.
@@ -134,11 +136,13 @@ fn Shift.tick(edit self, sequence: [Kind], edit luck: random.Rng) {
 fn Shift.turn(edit self, place: Size, sequence: [Kind], edit luck: random.Rng) -> Activity {
   // A toy that's started is the one that was next, and is put down to its order, or to the mix.
   claim if @line.started > old @line.started {
-    (kind, short) = (old self).next_toy(sequence)
+    chosen = (old self).next_toy(sequence)
     @line.posts[place].toy is some(toy)
-      and toy.kind == kind
-      and @started_for_mix == old @started_for_mix + Int(short is none)
-      and every at, count in @started_for { count == (old @started_for)[at] + Int(short == at) }
+      and toy.kind == chosen.kind
+      and @started_for_mix == old @started_for_mix + Int(chosen.order_place is none)
+      and every at, count in @started_for {
+        count == (old @started_for)[at] + Int(chosen.order_place == at)
+      }
   } else {
     @started_for == old @started_for and @started_for_mix == old @started_for_mix
   }
@@ -146,61 +150,14 @@ fn Shift.turn(edit self, place: Size, sequence: [Kind], edit luck: random.Rng) -
   may_start = @seconds < seconds_until_bell and @line.posts[place].toy is none
   if not may_start { return @line.turn(place, @seconds, none, edit luck) }
 
-  (next, short) = @next_toy(sequence)
+  next = @next_toy(sequence)
   started_before = @line.started
-  activity = @line.turn(place, @seconds, next, edit luck)
+  activity = @line.turn(place, @seconds, next.kind, edit luck)
   if @line.started > started_before {
-    if short is some(at) { @started_for[at] += 1 } else { @started_for_mix += 1 }
+    if next.order_place is some(at) { @started_for[at] += 1 } else { @started_for_mix += 1 }
   }
 
   activity
-}
-
-// Returns the kind of toy to start, and its order's place in the list, or none if it's for the mix.
-fn Shift.next_toy(self, sequence: [Kind]) -> (Kind, Size?) {
-  // It's for the first listed order that's short, and for the mix only if none is.
-  claim is_first_short(
-    result.1,
-    @listed,
-    kind => @shelf.count(kind) + unscrapped_toys(@line.posts, @line.finished, kind),
-  )
-  claim result.0
-    == if result.1 is some(at) {
-      @listed[at].kind
-    } else {
-      sequence[@started_for_mix % sequence.size]
-    }
-
-  var toys = copy @shelf
-  for kind in Kind.all { toys.add(kind, @line.unscrapped_count(kind)) }
-  short = first_short(toys, @listed) else return (sequence[@started_for_mix % sequence.size], none)
-  (@listed[short].kind, short)
-}
-
-// Two shifts start the same toy next if they've made and scrapped the same kinds, whatever defects
-// their other toys have, and whether those turn out good or are returned.
-pub proof fn hidden_defects_are_ignored(one: Shift, other: Shift, sequence: [Kind]) {
-  require sequence.size > 0
-  require one.listed == other.listed and one.shelf == other.shelf
-  require one.started_for_mix == other.started_for_mix
-  require one.line.posts.map(post => post.toy?.kind) == other.line.posts.map(post => post.toy?.kind)
-  require one.line.finished.map(done => (done.toy.kind, done.fate == :scrapped))
-    == other.line.finished.map(done => (done.toy.kind, done.fate == :scrapped))
-
-  claim one.next_toy(sequence) == other.next_toy(sequence)
-
-  // The same toys count in both, since the counts can be made from just what they have in common.
-  prove every kind: Kind {
-    unscrapped_toys(one.line.posts, one.line.finished, kind)
-      == unscrapped_toys(other.line.posts, other.line.finished, kind)
-  } by {
-    prove one.line.posts.count(post => post.toy is some(held) and held.kind == kind)
-      == one.line.posts.map(post => post.toy?.kind).count(held => held == kind)
-    prove one.line.finished.count(done => done.toy.kind == kind and done.fate != :scrapped)
-      == one.line.finished
-        .map(done => (done.toy.kind, done.fate == :scrapped))
-        .count(seen => seen == (kind, false))
-  }
 }
 
 pub fn Shift.count(self, kind: Kind, fate: Fate) -> Size {
