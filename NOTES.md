@@ -25,10 +25,10 @@ None.
 - **Waiting** is standing with a finished step while the way is blocked or at one's limit, or empty-handed with nothing to take. Tidying is having nothing left to take after the bell.
 - **An inspection** is made by whoever holds the toy, and finds every defect made so far. It teaches nothing, and a handoff keeps a part-done one.
 - **Skill** is kept for each step, whatever the toy. Pace rises from 60% toward 140% of a worker's speed, and slips fall toward a tenth.
-- **Limits** stand from day to day until `limit` replaces them all. A game begins with none, and someone who's at home can have one. A toy can be taken over before it reaches the limit. `limit` and `lineup` accept a plan that `run` would refuse, so they can be typed in either order, and `run` refuses it even for a worker who's alone. Limits are shown in alphabetical order, under the plan's lineup, and only while there are any.
+- **Limits** are all replaced by each `limit`. A game begins with none, and someone who's at home can have one. At their limit, a worker still does the step and any inspection, and scraps a toy that fails. A toy can be taken over sooner, and a limit of wrap holds nobody back. `limit` and `lineup` accept a plan that `run` would refuse, so they can be typed in either order, and `run` refuses it even for a worker who's alone. Limits are shown in alphabetical order, under the plan's lineup, and only while there are any.
 
 ### Orders and coins
-- **Two orders** fall due each day, and are numbered 1 to 14 as they do. An order is open from two days ahead until it goes out.
+- **Orders** are numbered 1 to 14 as they fall due. An order is open from two days ahead until it goes out.
 - **The list** is replaced by each `fill`, and an order drops off it once it has gone out. `fill all` lists every open order by number, each morning. A game begins with `fill none`.
 - **The queue** has the other open orders by number, after the listed ones. No toy is tied to an order, so `to make` is how short an order is when the shelf is shared out afresh. What an order lacks on its night lapses, even if toys stay on the shelf for a later order that's ahead of it. The rows of `orders`, and of the report's coins, stay in number order.
 - **The mix** has a whole number from 0 to 999 for each kind. The kinds are spread evenly, and the pattern starts afresh each morning. It moves on only when a toy is started for the mix.
@@ -37,8 +37,7 @@ None.
 - **The seed** decides which steps each worker knows at first, the orders and the slips.
 
 ### Marta
-- **Her routine** is `fill all` with the opening mix, no limits and `inspect wrap`. She ranks the crew Dev, Ada, Effie, Cleo, Bo, from slowest to quickest, and lines them all up that way. A player who copies her ties with her.
-- **The verdict** is one star for half of her coins, two for four fifths and three for beating her.
+- **Her routine** is `fill all` with the opening mix, no limits and `inspect wrap`. She ranks the crew Dev, Ada, Effie, Cleo, Bo, from slowest to quickest, and lines them all up that way.
 - **Her remark on waiting** is about whoever waited longest, if that's 90 minutes or more, and nobody at work has a limit, even of wrap. She calls a worker slow if they were ahead of the one who waited, she ranks them slower, and the one who waited would do their day's work at least a minute sooner, at the paces that `crew` shows that evening. Of several, she names the one who lost the most time. If there's nobody, she suggests fewer workers.
 - **Her remark on returns** is made when three or more toys come back. She says that inspecting after wrap would have caught them all, whatever else is inspected.
 

@@ -1,4 +1,4 @@
-// What the game tells a new player: the welcome, the help and the table of toys.
+// What the game tells a new player: the welcome, the help, the table of toys and the README.
 import ./expected { squeezed }
 import ./helpers { Player }
 import ./model { Choices }
@@ -110,4 +110,19 @@ test "toys gives each kind's minutes at each step, and its coins" {
       horse     22     4       22
       train     29     6       29
     """
+}
+
+test "the README's first day prints what it shows" {
+  page = readme.utf8_lossy()
+  (_, some(rest)) = page.cut_text("## A first day\n") else panic("the README has the example")
+  (section, _) = rest.cut_text("\n## ")
+  blocks = section.split_text("\n\n")
+    .filter(part => part.starts_with("    "))
+    .map(block => block.lines().map(line => "{line[4..]}").join("\n"))
+
+  // The first block starts the game, the second is typed, and the rest are printed.
+  expect blocks.size > 2 and blocks[0].ends_with("--seed 1")
+  var player = Player(1), printed = ""
+  for line in blocks[1].lines() { printed += player.say(line) + "\n\n" }
+  for shown in blocks[2..] { expect printed.contains("\n\n{shown}\n\n") }
 }
