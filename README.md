@@ -6,7 +6,7 @@ Each worker carries a toy from bench to bench. Whoever finishes one walks back a
 
 ## A first day
 
-Build the game, and start it. A seed always gives the same season, and without `--seed` you get a new one.
+Build the game, and start it. A seed always gives the same crew and orders, and without `--seed` you get new ones.
 
     stet build
     tmp/main --seed 1
